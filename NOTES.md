@@ -1,0 +1,18 @@
+# Notes
+
+## Open questions about the spec
+- **Is NaN wanted?** The spec lists subnormals, signed zeros and infinities, and no NaN, so there is
+  none: `nan` isn't a literal, and a NaN from the machine is refused.
+- **What is "even" at a precision of one bit,** where every normal significand is 1? A tie between
+  two powers of two goes to the larger, and a tie with zero goes to zero.
+
+## Rules that must always hold
+1. Reading gives what rounding the exact value once would give, in the chosen mode, however long
+   the string is.
+2. A reading says that it overflowed or was inexact when it did or was, and only then.
+3. A finite value that is printed and read back, to nearest with ties to even, is the identical
+   value, with its sign even if it's zero.
+4. No string with fewer significant digits would read back as that value.
+5. A literal far out of range is settled cheaply.
+6. Text that isn't a literal is refused. It's never guessed at, and never crashes the caller.
+7. Every value fits its format, and has just one representation in it.
