@@ -1,0 +1,46 @@
+// Nat is compared with the big integers that come with the language.
+import big
+
+// Carries and borrows go wrong at limbs that are nearly empty or nearly full.
+type Limb = zero | one | half | nearly_full | full | other(u64)
+type Limbs = List<Limb> where it.size <= 6
+
+table word(limb: Limb) -> u64 {
+  :zero        => 0
+  :one         => 1
+  :half        => 1 << 63
+  :nearly_full => u64.max_value() - 1
+  :full        => u64.max_value()
+  :other(seed) => seed *% 0x9e37_79b9_7f4a_7c15
+}
+
+fn number(parts: [Limb]) -> Nat { Nat.from_limbs(parts.map(word)) }
+
+fn Nat.big(self) -> big.Nat { big.Nat { limbs: copy @limbs() } }
+
+test "sums, differences and comparisons are right" (a: Limbs, b: Limbs) {
+  (x, y) = (number(a), number(b))
+  expect x.plus(y).big() == x.big().add(y.big())
+  expect x.plus(y).minus(y) == x
+  expect x.is_less(y) == (x.big().compare(y.big()) < 0)
+}
+
+test "shifts are right" (a: Limbs, count: u8) {
+  x = number(a)
+  expect x.shifted(count).big() == x.big().shl(count)
+  expect x.shifted(-Int(count)).big() == x.big().shr(count)
+}
+
+test "bits are found" (a: Limbs, position: u8) {
+  x = number(a)
+  expect x.bit_width() == x.big().bit_length()
+  expect x.is_odd() == x.big().is_odd()
+  expect x.has_bit(position) == x.big().has_bit(position)
+  expect x.has_bits_below(position) == not x.big().low_bits(position).is_zero()
+  expect x.to_u64() == x.big().to_u64()
+}
+
+test "a shift that leaves nothing takes no memory" {
+  expect Nat(0).shifted(1 << 60) == Nat(0)
+  expect Nat(5).shifted(-(1 << 60)) == Nat(0)
+}
