@@ -16,6 +16,14 @@ inline fn subtract_words(a: u64, b: u64, borrow: Bool) -> (u64, Bool) {
   (u64.wrap(difference), difference < 0)
 }
 
+// Returns a * b + c as its low and high words. That always fits in two words.
+pub inline fn multiply_words(a: u64, b: u64, c: u64) -> (u64, u64) {
+  claim result.0 + (result.1 << 64) == a * b + c
+
+  low = (a *% b) +% c
+  (low, a.mul_high(b) + u64(Int(low < c)))
+}
+
 // Adds `addend` to `sum`, and returns whether that carried out of its top limb.
 pub fn add(edit sum: [u64], addend: [u64]) -> Bool {
   require addend.size <= sum.size
@@ -42,6 +50,56 @@ pub fn subtract(edit rest: [u64], amount: [u64]) -> Bool {
   for i in amount.size..rest.size {
     if not borrow { break }
     (rest[i], borrow) = subtract_words(rest[i], 0, borrow)
+  }
+
+  borrow
+}
+
+// Sets `number` to number * factor + addend, and returns the limb that doesn't fit in it.
+pub fn multiply_by_word(edit number: [u64], factor: u64, addend: u64) -> u64 {
+  var carry = addend
+  for i in 0..number.size {
+    (number[i], carry) = multiply_words(number[i], factor, carry)
+  }
+
+  carry
+}
+
+// Divides `number` by `divisor`, and returns the remainder.
+pub fn divide_by_word(edit number: [u64], divisor: u64) -> u64 {
+  require divisor > 0
+
+  var remainder: u64 = 0
+  for i in reverse 0..number.size {
+    (number[i], remainder) = remainder.div_wide(number[i], divisor)
+  }
+
+  remainder
+}
+
+// Adds number * factor to `sum`, and returns the limb that's carried out.
+pub fn add_multiple(edit sum: [u64], number: [u64], factor: u64) -> u64 {
+  require sum.size == number.size
+
+  var carry: u64 = 0
+  for i in 0..number.size {
+    (low, high) = multiply_words(number[i], factor, sum[i])
+    sum[i] = low +% carry
+    carry = high + u64(Int(sum[i] < low))
+  }
+
+  carry
+}
+
+// Subtracts number * factor from `rest`, and returns the limb that's borrowed.
+pub fn subtract_multiple(edit rest: [u64], number: [u64], factor: u64) -> u64 {
+  require rest.size == number.size
+
+  var borrow: u64 = 0
+  for i in 0..number.size {
+    (low, high) = multiply_words(number[i], factor, borrow)
+    borrow = high + u64(Int(rest[i] < low))
+    rest[i] = rest[i] -% low
   }
 
   borrow

@@ -1,5 +1,7 @@
 // Natural numbers of any size.
+import ./division
 import ./limbs
+import ./multiplication
 
 // The top limb is never zero, so each number has one representation, and `==` compares values.
 pub type Nat { limbs: List<u64> } where limbs.size == 0 or limbs[limbs.size - 1] != 0
@@ -73,4 +75,43 @@ pub fn Nat.shifted(self, count: Int) -> Nat {
   Nat.from_limbs(List.filled_by(width.ceil_div(64), i => {
     limbs.bits_from(@limbs.get(first + i + 1) else 0, @limbs.get(first + i) else 0, offset)
   }))
+}
+
+pub fn Nat.times(self, other: Nat) -> Nat {
+  Nat.from_limbs(multiplication.multiply(@limbs, other.limbs))
+}
+
+// Returns self * factor + addend.
+pub fn Nat.times_word(self, factor: u64, addend: u64 = 0) -> Nat {
+  var product = copy @limbs
+  carry = limbs.multiply_by_word(edit product, factor, addend)
+  product.push(carry)
+  Nat.from_limbs(product)
+}
+
+// Returns the quotient and the remainder.
+pub fn Nat.divided_by_word(self, divisor: u64) -> (Nat, u64) {
+  require divisor > 0
+
+  var quotient = copy @limbs
+  remainder = limbs.divide_by_word(edit quotient, divisor)
+  (Nat.from_limbs(quotient), remainder)
+}
+
+// Returns the quotient and the remainder.
+pub fn Nat.divided_by(self, divisor: Nat) -> (Nat, Nat) {
+  require not divisor.is_zero()
+
+  if @is_less(divisor) { return (Nat(0), self) }
+  if divisor.to_u64() is some(word) {
+    (quotient, remainder) = @divided_by_word(word)
+    return (quotient, Nat(remainder))
+  }
+
+  // Long division needs the divisor's top bit to be set, and a spare limb above the dividend.
+  shift = (-divisor.bit_width()).floor_mod(64)
+  var rest = copy @shifted(shift).limbs
+  rest.grow_to(@limbs.size + 1, 0)
+  quotient = division.divide(edit rest, divisor.shifted(shift).limbs)
+  (Nat.from_limbs(quotient), Nat.from_limbs(rest).shifted(-shift))
 }

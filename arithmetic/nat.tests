@@ -44,3 +44,32 @@ test "a shift that leaves nothing takes no memory" {
   expect Nat(0).shifted(1 << 60) == Nat(0)
   expect Nat(5).shifted(-(1 << 60)) == Nat(0)
 }
+
+test "products are right" (a: Limbs, b: Limbs, factor: Limb, addend: Limb) {
+  (x, y) = (number(a), number(b))
+  expect x.times(y).big() == x.big().mul(y.big())
+  expect x.times_word(word(factor), word(addend))
+    == x.times(number([factor])).plus(number([addend]))
+}
+
+fn expect_division(x: Nat, divisor: Nat) {
+  (quotient, remainder) = x.divided_by(divisor)
+  expect quotient.big().mul(divisor.big()).add(remainder.big()) == x.big()
+  expect remainder.is_less(divisor)
+}
+
+test "quotients and remainders are right" (a: Limbs, b: Limbs) {
+  if not number(b).is_zero() { expect_division(number(a), number(b)) }
+}
+
+test "division is right for every short number that's made of extreme limbs" {
+  extremes: List<Limb> = [:zero, :one, :half, :full]
+  pairs = extremes.flat_map(low => extremes.map(high => [low, high]))
+  for divisor in pairs.map(pair => number(pair)).filter(n => not n.is_zero()) {
+    for low in pairs {
+      for high in pairs {
+        expect_division(number([low[0], low[1], high[0], high[1]]), divisor)
+      }
+    }
+  }
+}
