@@ -3,6 +3,30 @@
 pub module
 
 import ./arithmetic/nat
+import ./float
+import ./rounding as rules
 
 // A natural number of any size, such as a significand.
 pub type Nat = nat.Nat
+
+pub type Format = float.Format
+pub type Precision = float.Precision
+pub type Exponent = float.Exponent
+pub type Float = float.Float
+pub type Sign = rules.Sign
+pub type Magnitude = float.Magnitude
+pub type Rounded = float.Rounded
+
+pub const binary16: Format = Format { precision: 11, min_exponent: -14, max_exponent: 15 }
+pub const binary32: Format = Format { precision: 24, min_exponent: -126, max_exponent: 127 }
+pub const binary64: Format = Format { precision: 53, min_exponent: -1022, max_exponent: 1023 }
+
+pub const binary128: Format = Format { precision: 113, min_exponent: -16_382, max_exponent: 16_383 }
+
+pub const bfloat16: Format = Format { precision: 8, min_exponent: -126, max_exponent: 127 }
+
+pub const x87_extended: Format = Format {
+  precision: 64,
+  min_exponent: -16_382,
+  max_exponent: 16_383,
+}

@@ -1,0 +1,56 @@
+// Decides which of its two neighbors a number is rounded to.
+
+pub type Sign = plus | minus
+
+// What was cut off a magnitude, as a part of the last place that was kept.
+pub type Dropped = nothing | below_half | half | above_half
+
+// Describes what was cut off by its first bit, and by whether any later bit was 1.
+pub table Dropped.of_bits(first: Bool, any_later: Bool) -> Dropped {
+  false | false => :nothing
+  false | true  => :below_half
+  true  | false => :half
+  true  | true  => :above_half
+}
+
+// Whether the magnitude that was kept has to grow by one in its last place.
+pub table rounds_away(rounding: Round, sign: Sign, is_odd: Bool, dropped: Dropped) -> Bool {
+  _          | _ | _ | :nothing    => false
+  :down      | _ | _ | _           => false
+  :up        | _ | _ | _           => true
+  :ceiling   | _ | _ | _           => sign == :plus
+  :floor     | _ | _ | _           => sign == :minus
+  _          | _ | _ | :below_half => false
+  _          | _ | _ | :above_half => true
+  :half_down | _ | _ | :half       => false
+  :half_up   | _ | _ | :half       => true
+  :half_even | _ | _ | :half       => is_odd
+}
+
+// Each mode does what its name says. The exact magnitude is `kept` steps and `rest` more.
+pub proof fn each_mode_keeps_its_promise(
+  rounding: Round,
+  sign: Sign,
+  kept: Int,
+  rest: Int,
+  step: Int,
+) {
+  require kept >= 0, 0 <= rest < step
+
+  spec dropped = Dropped.of_bits(2 * rest >= step, rest != 0 and 2 * rest != step)
+  spec steps = kept + Int(rounds_away(rounding, sign, kept % 2 == 1, dropped))
+  spec growth = (steps - kept) * step - rest
+  spec error = if sign == :plus { growth } else { -growth }
+
+  claim -step < error < step
+  claim (error == 0) == (dropped == :nothing)
+  claim match rounding {
+    :down => growth <= 0
+    :up => growth >= 0
+    :floor => error <= 0
+    :ceiling => error >= 0
+    :half_down => -step <= 2 * growth < step
+    :half_up => -step < 2 * growth <= step
+    :half_even => -step < 2 * growth < step or (2 * growth.abs() == step and steps % 2 == 0)
+  }
+}

@@ -1,0 +1,78 @@
+// A slow and plain version of the package, written from the spec's words. It works on exact
+// fractions of the language's own big integers, and calls none of the package's arithmetic.
+import big { Nat }
+import radix_float { Float, Format, Rounded, Sign }
+
+pub data Fraction { top: Nat, bottom: Nat }
+
+pub fn nat(n: Int) -> Nat { Nat.from_u64(u64(n)) }
+
+pub fn whole(take n: Nat) -> Fraction { Fraction { top: n, bottom: nat(1) } }
+
+pub fn Fraction.times_power(self, base: Int, exponent: Int) -> Fraction {
+  power = nat(base).pow(exponent.abs())
+  if exponent >= 0 {
+    Fraction { top: @top.mul(power), bottom: @bottom }
+  } else {
+    Fraction { top: @top, bottom: @bottom.mul(power) }
+  }
+}
+
+pub fn Fraction.compare(self, other: Fraction) -> Int {
+  @top.mul(other.bottom).compare(other.top.mul(@bottom))
+}
+
+pub fn Fraction.floor(self) -> Nat {
+  (@top.div_rem(@bottom) else panic("a fraction's bottom isn't zero")).quotient
+}
+
+pub data Outcome { sign: Sign, finite: (Nat, Int)?, is_inexact: Bool, did_overflow: Bool }
+
+pub fn finite_part(value: Float) -> (Nat, Int)? {
+  :finite(significand, exponent) = value.magnitude else return none
+  (Nat { limbs: copy significand.limbs() }, exponent)
+}
+
+pub fn outcome(rounded: Rounded) -> Outcome {
+  Outcome {
+    sign: rounded.value.sign,
+    finite: finite_part(rounded.value),
+    is_inexact: rounded.is_inexact,
+    did_overflow: rounded.did_overflow,
+  }
+}
+
+// Rounds as IEEE 754 says: first as if exponents had no upper limit, and then tests for overflow.
+pub fn round(format: Format, sign: Sign, exact: Fraction, rounding: Round) -> Outcome {
+  limit = nat(2).pow(format.precision)
+  var exponent = format.min_exponent - format.precision + 1
+  if not exact.top.is_zero() {
+    exponent = max(exponent, exact.top.bit_length() - exact.bottom.bit_length() - format.precision)
+  }
+
+  while exact.times_power(2, -exponent).compare(whole(limit)) >= 0 { exponent += 1 }
+
+  steps = exact.times_power(2, -exponent)
+  top = big.Integer.from_sign_and_magnitude(sign == :minus, steps.top)
+  signed = top.div_rounded(steps.bottom.to_integer(), rounding) else panic("the bottom isn't zero")
+  is_inexact = steps.compare(whole(signed.magnitude)) != 0
+  finite = if signed.magnitude == limit {
+    (limit.shr(1), exponent + 1)
+  } else {
+    (signed.magnitude, exponent)
+  }
+
+  highest = format.max_exponent - format.precision + 1
+  if finite.1 <= highest {
+    return Outcome { sign, finite, is_inexact, did_overflow: false }
+  }
+
+  stays_finite = (rounding, sign) is (:down, _) | (:floor, :plus) | (:ceiling, :minus)
+  largest = (limit.checked_sub(nat(1)) else panic("the limit is positive"), highest)
+  Outcome {
+    sign,
+    finite: if stays_finite { largest } else { none },
+    is_inexact: true,
+    did_overflow: true,
+  }
+}
