@@ -1,0 +1,48 @@
+import big
+
+type Count = Int where -400 <= it <= 400
+type Width = Int where 1 <= it <= 200
+
+fn exact_power(base: u64, count: Int) -> big.Nat { big.Nat.from_u64(base).pow(max(count, 0)) }
+
+fn to_big(number: Nat) -> big.Nat { big.Nat { limbs: copy number.limbs() } }
+
+// Scales the number so that it has about `width` bits, and compares that with exact arithmetic.
+fn expect_exact_answer(number: Nat, radix: u64, count: Int, width: Int) {
+  base = Base(Int(radix))
+  shift = width - number.bit_width() - Int(base.bits_in(count))
+  top = to_big(number).mul(exact_power(radix, count)).shl(max(shift, 0))
+  bottom = exact_power(radix, -count).shl(max(-shift, 0))
+  division = top.div_rem(bottom) else panic("a power isn't zero")
+
+  var scale = Scale(base, count, shift, width)
+  floor = scale.apply(number)
+  expect to_big(floor.whole) == division.quotient
+  expect floor.is_exact == division.remainder.is_zero()
+}
+
+test "a scaled number is what exact arithmetic gives" (seed: u64, count: Count, width: Width) {
+  expect_exact_answer(Nat(seed | 1), each(2, 3, 10, 1_000_003), count, width)
+}
+
+test "a product that is whole, or only just isn't, is told apart" {
+  (radix, count, width) = (each(u64(3), 10), each(1, 27, 28, 55, 56, 300), each(10, 57, 200))
+  power = Nat.from_limbs(exact_power(radix, count).limbs)
+  reciprocal = Nat(1).shifted(3 * power.bit_width()).divided_by(power).0
+  for number in [power.minus(Nat(1)), power, power.plus(Nat(1))] {
+    expect_exact_answer(number, radix, -count, width)
+  }
+
+  for number in [reciprocal, reciprocal.plus(Nat(1))] {
+    expect_exact_answer(number, radix, count, width)
+  }
+}
+
+test "a power lies strictly within its error" (seed: u16, count: u8, spare: u8) {
+  odd = u64(seed) | 1
+  power = Power(odd, count, 64 + Int(spare))
+  exact = exact_power(odd, count)
+  low = to_big(power.leading).shl(power.dropped)
+  high = to_big(power.leading.plus(Nat(power.error))).shl(power.dropped)
+  expect if power.error == 0 { low == exact } else { low.compare(exact) < 0 < high.compare(exact) }
+}
