@@ -3,7 +3,10 @@
 pub module
 
 import ./arithmetic/nat
+import ./base
 import ./float
+import ./numeral as numerals
+import ./reading
 import ./rounding as rules
 
 // A natural number of any size, such as a significand.
@@ -16,6 +19,8 @@ pub type Float = float.Float
 pub type Sign = rules.Sign
 pub type Magnitude = float.Magnitude
 pub type Rounded = float.Rounded
+pub type Radix = base.Radix
+pub type Numeral = numerals.Numeral
 
 pub const binary16: Format = Format { precision: 11, min_exponent: -14, max_exponent: 15 }
 pub const binary32: Format = Format { precision: 24, min_exponent: -126, max_exponent: 127 }
@@ -29,4 +34,9 @@ pub const x87_extended: Format = Format {
   precision: 64,
   min_exponent: -16_382,
   max_exponent: 16_383,
+}
+
+// Rounds a numeral's exact value to the format.
+pub fn read_numeral(numeral: Numeral, format: Format, rounding: Round = :half_even) -> Rounded {
+  reading.round(numerals.to_exact(numeral), format, rounding)
 }

@@ -1,7 +1,7 @@
 // A slow and plain version of the package, written from the spec's words. It works on exact
 // fractions of the language's own big integers, and calls none of the package's arithmetic.
 import big { Nat }
-import radix_float { Float, Format, Rounded, Sign }
+import radix_float { Float, Format, Numeral, Rounded, Sign }
 
 pub data Fraction { top: Nat, bottom: Nat }
 
@@ -75,4 +75,22 @@ pub fn round(format: Format, sign: Sign, exact: Fraction, rounding: Round) -> Ou
     is_inexact: true,
     did_overflow: true,
   }
+}
+
+pub fn read(numeral: Numeral, format: Format, rounding: Round) -> Outcome {
+  var number = nat(0)
+  for digit in numeral.digits { number = number.mul(nat(numeral.radix)).add(nat(digit)) }
+  round(format, numeral.sign, whole(number).times_power(numeral.radix, numeral.exponent), rounding)
+}
+
+// The digits of a whole number, most significant first. Zero has none.
+pub fn digits_of(number: Nat, radix: Int) -> List<Int> {
+  var digits = List<Int>(), rest = number
+  while not rest.is_zero() {
+    division = rest.div_rem(nat(radix)) else panic("a radix isn't zero")
+    digits.push(Int(division.remainder.to_u64() else panic("a digit is less than its radix")))
+    rest = division.quotient
+  }
+
+  digits.reversed()
 }
