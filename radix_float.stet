@@ -6,6 +6,7 @@ import ./arithmetic/nat
 import ./base
 import ./float
 import ./numeral as numerals
+import ./parser
 import ./reading
 import ./rounding as rules
 
@@ -21,6 +22,8 @@ pub type Magnitude = float.Magnitude
 pub type Rounded = float.Rounded
 pub type Radix = base.Radix
 pub type Numeral = numerals.Numeral
+pub type InvalidLiteral = parser.InvalidLiteral
+pub type Problem = parser.Problem
 
 pub const binary16: Format = Format { precision: 11, min_exponent: -14, max_exponent: 15 }
 pub const binary32: Format = Format { precision: 24, min_exponent: -126, max_exponent: 127 }
@@ -34,6 +37,16 @@ pub const x87_extended: Format = Format {
   precision: 64,
   min_exponent: -16_382,
   max_exponent: 16_383,
+}
+
+// Rounds a literal's exact value to the format. The whole text has to be one literal, such as
+// "-1.5e3" in decimal, "1.8p3" in hexadecimal or "1:30.15@2" in radix 60.
+pub fn read(text: Str, format: Format, radix: Radix = 10, rounding: Round = :half_even) -> Rounded
+    fails InvalidLiteral {
+  match parser.parse(text, radix) {
+    :finite(number) => reading.round(number, format, rounding)
+    :infinite(sign) => float.exactly(format.infinity(sign))
+  }
 }
 
 // Rounds a numeral's exact value to the format.
