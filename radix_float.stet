@@ -9,6 +9,7 @@ import ./numeral as numerals
 import ./parser
 import ./reading
 import ./rounding as rules
+import ./shortest
 
 // A natural number of any size, such as a significand.
 pub type Nat = nat.Nat
@@ -52,4 +53,12 @@ pub fn read(text: Str, format: Format, radix: Radix = 10, rounding: Round = :hal
 // Rounds a numeral's exact value to the format.
 pub fn read_numeral(numeral: Numeral, format: Format, rounding: Round = :half_even) -> Rounded {
   reading.round(numerals.to_exact(numeral), format, rounding)
+}
+
+// Returns the fewest digits that read back as the value, to nearest with ties to even, or none for
+// an infinity. If several numerals are that short, it's the one that's nearest to the value.
+pub fn shortest_numeral(value: Float, radix: Radix = 10) -> Numeral? {
+  :finite(significand, exponent) = value.magnitude else return none
+  var found = shortest.find(value.format, significand, exponent, base.Base(radix))
+  Numeral { sign: value.sign, radix, digits: take found.digits, exponent: found.exponent }
 }

@@ -77,10 +77,14 @@ pub fn round(format: Format, sign: Sign, exact: Fraction, rounding: Round) -> Ou
   }
 }
 
-pub fn read(numeral: Numeral, format: Format, rounding: Round) -> Outcome {
+pub fn magnitude_of(numeral: Numeral) -> Fraction {
   var number = nat(0)
   for digit in numeral.digits { number = number.mul(nat(numeral.radix)).add(nat(digit)) }
-  round(format, numeral.sign, whole(number).times_power(numeral.radix, numeral.exponent), rounding)
+  whole(number).times_power(numeral.radix, numeral.exponent)
+}
+
+pub fn read(numeral: Numeral, format: Format, rounding: Round) -> Outcome {
+  round(format, numeral.sign, magnitude_of(numeral), rounding)
 }
 
 // The digits of a whole number, most significant first. Zero has none.
@@ -93,4 +97,28 @@ pub fn digits_of(number: Nat, radix: Int) -> List<Int> {
   }
 
   digits.reversed()
+}
+
+pub fn Fraction.distance(self, other: Fraction) -> Fraction {
+  (a, b) = (@top.mul(other.bottom).to_integer(), other.top.mul(@bottom).to_integer())
+  Fraction { top: a.sub(b).magnitude, bottom: @bottom.mul(other.bottom) }
+}
+
+// Returns the numbers of at most `count` significant digits that are next to a value on each side,
+// if they read back as it. Reading keeps numbers in order, so if they don't, none farther off does.
+pub fn neighbors_that_read_back(value: Float, radix: Int, count: Int) -> List<Fraction> {
+  (significand, exponent) = finite_part(value) else panic("the value is finite")
+  exact = whole(significand).times_power(2, exponent)
+
+  // Find the place of the value's first digit.
+  bits = significand.bit_length() + exponent
+  var place = (F64(bits) / F64(radix).log2()).floor().to_int() else panic("the place is finite")
+  while exact.compare(whole(nat(1)).times_power(radix, place + 1)) >= 0 { place += 1 }
+  while exact.compare(whole(nat(1)).times_power(radix, place)) < 0 { place -= 1 }
+
+  last_place = place - count + 1
+  below = exact.times_power(radix, -last_place).floor()
+  [below, below.add(nat(1))]
+    .map(digits => whole(digits).times_power(radix, last_place))
+    .filter(near => round(value.format, value.sign, near, :half_even).finite == finite_part(value))
 }
