@@ -10,6 +10,7 @@ import ./parser
 import ./reading
 import ./rounding as rules
 import ./shortest
+import ./writer
 
 // A natural number of any size, such as a significand.
 pub type Nat = nat.Nat
@@ -48,6 +49,13 @@ pub fn read(text: Str, format: Format, radix: Radix = 10, rounding: Round = :hal
     :finite(number) => reading.round(number, format, rounding)
     :infinite(sign) => float.exactly(format.infinity(sign))
   }
+}
+
+// Returns a literal with the fewest significant digits that `read` turns back into this value,
+// given the same format and radix, and rounding to nearest with ties to even.
+pub fn print(value: Float, radix: Radix = 10) -> Text {
+  numeral = shortest_numeral(value, radix) else return writer.infinity(value.sign, radix)
+  writer.finite(numeral)
 }
 
 // Rounds a numeral's exact value to the format.

@@ -1,0 +1,58 @@
+// Writes digits and an exponent as a literal.
+import ./numeral { Numeral }
+import ./rounding { Sign }
+import ./syntax
+
+pub fn infinity(sign: Sign, radix: Int) -> Text {
+  "{prefix(sign)}{if syntax.allows_inf(radix) { "inf" } else { "@inf@" }}"
+}
+
+// Writes an exponent only if that's shorter than writing the zeros that it stands for.
+pub fn finite(numeral: Numeral) -> Text {
+  Numeral { sign, radix, digits, exponent } = numeral
+  whole_digits = digits.size + exponent
+  var out: Text = prefix(sign)
+  if is_shorter_with_exponent(numeral) {
+    add_digits(edit out, digits, radix, 1)
+    out.push(if syntax.allows_e(radix) { 'e' } else { '@' })
+    out.add_int(whole_digits - 1)
+  } else if exponent > 0 {
+    add_digits(edit out, digits + List.filled(exponent, 0), radix, whole_digits)
+  } else if whole_digits <= 0 {
+    add_digits(edit out, List.filled(1 - whole_digits, 0) + digits, radix, 1)
+  } else {
+    add_digits(edit out, digits, radix, whole_digits)
+  }
+
+  out
+}
+
+fn prefix(sign: Sign) -> Str {
+  if sign == :minus { "-" } else { "" }
+}
+
+// Compares the characters that each form needs beside the significant digits.
+fn is_shorter_with_exponent(numeral: Numeral) -> Bool {
+  whole_digits = numeral.digits.size + numeral.exponent
+  zeros = max(numeral.exponent, 0) + max(1 - whole_digits, 0)
+  exponent_size = 1 + decimal_size(whole_digits - 1)
+
+  // A zero brings a colon with it, and a point only takes the place of one.
+  if numeral.radix > syntax.largest_lettered_radix { return exponent_size < 2 * zeros }
+  exponent_size + Int(numeral.digits.size > 1) < zeros + Int(numeral.exponent < 0)
+}
+
+fn decimal_size(number: Int) -> Int { Int(number < 0) + 1 + max(number.abs(), 1).ilog10() }
+
+// The point comes after `whole_digits` digits, if any follow it.
+fn add_digits(edit out: Text, digits: [Int], radix: Int, whole_digits: Int) {
+  for index, digit in digits {
+    if index == whole_digits { out.push('.') }
+    if radix <= syntax.largest_lettered_radix {
+      out.push(digit.base36_digit())
+    } else {
+      if index > 0 and index != whole_digits { out.push(':') }
+      out.add_int(digit)
+    }
+  }
+}
