@@ -5,6 +5,7 @@ pub module
 import ./arithmetic/nat
 import ./base
 import ./float
+import ./machine
 import ./numeral as numerals
 import ./parser
 import ./reading
@@ -29,7 +30,7 @@ pub type Problem = parser.Problem
 
 pub const binary16: Format = Format { precision: 11, min_exponent: -14, max_exponent: 15 }
 pub const binary32: Format = Format { precision: 24, min_exponent: -126, max_exponent: 127 }
-pub const binary64: Format = Format { precision: 53, min_exponent: -1022, max_exponent: 1023 }
+pub const binary64: Format = machine.binary64
 
 pub const binary128: Format = Format { precision: 113, min_exponent: -16_382, max_exponent: 16_383 }
 
@@ -70,3 +71,9 @@ pub fn shortest_numeral(value: Float, radix: Radix = 10) -> Numeral? {
   var found = shortest.find(value.format, significand, exponent, base.Base(radix))
   Numeral { sign: value.sign, radix, digits: take found.digits, exponent: found.exponent }
 }
+
+// Returns an F64 as a value of binary64, or none for a NaN.
+pub fn from_f64(number: F64) -> Float? { machine.from_f64(number) }
+
+// Returns none if no F64 is exactly this value. To get the nearest, use `round_to(binary64)` first.
+pub fn to_f64(value: Float) -> F64? { machine.to_f64(value) }
