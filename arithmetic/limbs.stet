@@ -105,7 +105,7 @@ pub fn subtract_multiple(edit rest: [u64], number: [u64], factor: u64) -> u64 {
   borrow
 }
 
-// Whether a < b, for two numbers with no zero limb on top.
+// Whether a < b. If one has more limbs, its top limb mustn't be zero.
 pub fn is_less(a: [u64], b: [u64]) -> Bool {
   if a.size != b.size { return a.size < b.size }
   for i in reverse 0..a.size {

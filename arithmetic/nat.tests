@@ -1,5 +1,7 @@
 // Nat is compared with the big integers that come with the language.
 import big
+import random
+import random { Rng }
 
 // Carries and borrows go wrong at limbs that are nearly empty or nearly full.
 type Limb = zero | one | half | nearly_full | full | other(u64)
@@ -72,4 +74,30 @@ test "division is right for every short number that's made of extreme limbs" {
       }
     }
   }
+}
+
+// Long enough for several levels of recursion, and made of runs, so that carries travel far.
+fn long_number(edit rng: Rng) -> Nat {
+  var parts = List<Limb>()
+  for _ in 0..rng.between(1, 5) {
+    run = [Limb.zero, :full, :half, :other(0), :other(0)][rng.below(5)]
+    for _ in 0..rng.between(1, 90) {
+      parts.push(if run is :other(_) { :other(rng.next()) } else { run })
+    }
+  }
+
+  number(parts).plus(Nat(1))
+}
+
+test "long products and quotients are right" (seed: u64) {
+  var rng = random.new(seed)
+  (x, y) = (long_number(edit rng), long_number(edit rng))
+  product = x.times(y)
+  expect product.big() == x.big().mul(y.big())
+  expect product.divided_by(y) == (x, Nat(0))
+  expect product.minus(Nat(1)).divided_by(y) == (x.minus(Nat(1)), y.minus(Nat(1)))
+  expect_division(x, y)
+
+  // This quotient is all ones, so that every guess is the largest that fits.
+  expect_division(y.shifted(64 * rng.between(1, 200)).minus(Nat(1)), y)
 }
