@@ -82,7 +82,10 @@ fn Candidates.nearest(self) -> Nat {
   below = @doubled.whole.shifted(-1)
   is_nearer_above = @doubled.whole.is_odd() and (not @doubled.is_exact or below.is_odd())
   nearest = if is_nearer_above { below.plus(Nat(1)) } else { below }
-  if nearest.is_less(@low) { @low } else if @high.is_less(nearest) { @high } else { nearest }
+
+  // The interval reaches at least as far above the value as below, so only its bottom can be
+  // missed.
+  if nearest.is_less(@low) { @low } else { nearest }
 }
 
 fn digits_of(number: Nat, base: Base) -> List<Int> {

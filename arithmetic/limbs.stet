@@ -117,9 +117,8 @@ pub fn is_less(a: [u64], b: [u64]) -> Bool {
 
 // Returns the 64 bits of the pair (high, low) that start `offset` bits above its lowest.
 pub inline fn bits_from(high: u64, low: u64, offset: Int) -> u64 {
-  require 0 <= offset <= 64
+  require 0 <= offset < 64
 
   if offset == 0 { return low }
-  if offset == 64 { return high }
   (high <<% (64 - offset)) | (low >> offset)
 }
