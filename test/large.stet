@@ -1,0 +1,65 @@
+// Runs very long literals, very high precisions and very wide ranges through the package. Each case
+// has an answer that's known without it, and has to finish far sooner than a careless method would.
+import radix_float { Format, Nat, binary64, print, read }
+
+const long = 1_000_000
+const time_limit = 20s
+
+data Failed { name: Text }
+
+fn check(name: Str, is_right: fn() -> Bool fails radix_float.InvalidLiteral) {
+  start = Clock.monotonic()
+  passed = is_right()
+  elapsed = Clock.monotonic() - start
+  Console.print("{name}: {if passed { "right" } else { "WRONG" }}, in {elapsed}")
+  if not passed or elapsed > time_limit { fail Failed { name } }
+}
+
+fn reprinted(text: Str, format: Format, radix: Int = 10) -> Text {
+  print(read(text, format, radix).value, radix)
+}
+
+fn check_long_literals() {
+  (zeros, ones, nines) = ("0".repeat(long), "1".repeat(long), "9".repeat(long))
+  check("many digits", () => reprinted("0.{ones}", binary64) == "0.1111111111111111")
+  check("a tie that the last digit breaks", () => {
+    reprinted("9007199254740993.{zeros}1", binary64) == "9007199254740994"
+  })
+
+  check("just below a tie", () => {
+    reprinted("9007199254740994.{nines}", binary64) == "9007199254740994"
+  })
+
+  // In radix 3, one half is 0.111… without end, so every digit here matters.
+  integers = Format { precision: 53, min_exponent: 52, max_exponent: 52 }
+  check("just below an endless tie", () => reprinted("1.{ones}", integers, 3) == "1")
+  check("just above an endless tie", () => reprinted("0.{ones}2", integers, 3) == "1")
+}
+
+fn check_far_exponents() {
+  nines = "9".repeat(long)
+  widest = Format { precision: 1 << 50, min_exponent: -(1 << 50), max_exponent: 1 << 50 }
+  check("a long exponent", () => read("1e{nines}", widest).did_overflow)
+  check("many digits, far too large", () => read(nines, binary64).did_overflow)
+  check("many digits, far too small", () => read("{nines}e-{nines}", widest).is_inexact)
+  check("a far exponent that's in range", () => {
+    reprinted("1.25e-300000000000000", Format { ..widest, precision: 64 })
+      == "1.25e-300000000000000"
+  })
+}
+
+fn check_high_precision() {
+  format = Format { precision: 1_000_000, min_exponent: -(1 << 40), max_exponent: 1 << 40 }
+  digits = "1.{"234567891".repeat(33_000)}"
+  check("a million bits, few digits", () => reprinted("0.1", format) == "0.1")
+  check("a million bits, many digits", () => reprinted(digits, format) == digits)
+  check("a million bits, far exponent", () => {
+    reprinted("{digits}e-9000000000", format) == "{digits}e-9000000000"
+  })
+}
+
+fn main() {
+  check_long_literals()
+  check_far_exponents()
+  check_high_precision()
+}
