@@ -1,101 +1,110 @@
-// Natural numbers of any size.
+// Natural numbers of any size. One that fits in a word is kept off the heap, and each operation
+// tries that case first, since it's all that the everyday formats need.
 import ./division
 import ./limbs
 import ./multiplication
 
-// The top limb is never zero, so each number has one representation, and `==` compares values.
-pub type Nat { limbs: List<u64> } where limbs.size == 0 or limbs[limbs.size - 1] != 0
+// A number is either in `word` or in `long`, and the other is zero or empty. Each number has one
+// representation, so `==` compares values. The word is an array so that it can be lent as limbs.
+pub type Nat { word: [u64; 1], long: List<u64> }
+  where long.size == 0 or (long.size >= 2 and long[long.size - 1] != 0 and word[0] == 0)
 
 pub Nat is Equal
 
-pub fn Nat.new(word: u64) -> Nat { Nat.from_limbs([word]) }
+pub inline fn Nat.new(word: u64) -> Nat { Nat { word: [word], long: [] } }
 
 // Makes a number from its 64-bit limbs, lowest first.
 pub fn Nat.from_limbs(take words: List<u64>) -> Nat {
   while words.last() == 0 { _ = words.pop() }
-  Nat { limbs: words }
+  if words.size <= 1 { Nat(words.first() else 0) } else { Nat { word: [0], long: words } }
 }
 
 // The number's 64-bit limbs, lowest first, with no zero on top.
-pub fn Nat.limbs(self) -> [u64] { @limbs }
-
-// Returns none if the number needs more than 64 bits.
-pub fn Nat.to_u64(self) -> u64? {
-  if @limbs.size > 1 { none } else { @limbs.first() else 0 }
+pub inline fn Nat.limbs(self) -> [u64] {
+  if @word[0] != 0 { @word[..] } else { @long[..] }
 }
 
-pub fn Nat.is_zero(self) -> Bool { @limbs.is_empty() }
+// Returns none if the number needs more than 64 bits.
+pub inline fn Nat.to_u64(self) -> u64? {
+  if @long.is_empty() { @word[0] } else { none }
+}
 
-pub fn Nat.is_odd(self) -> Bool { @has_bit(0) }
+pub inline fn Nat.is_zero(self) -> Bool { @to_u64() == 0 }
+
+pub inline fn Nat.is_odd(self) -> Bool { @has_bit(0) }
 
 // The number of bits up to the highest 1, which is 0 for zero.
-pub fn Nat.bit_width(self) -> Int {
-  top = @limbs.last() else return 0
-  64 * (@limbs.size - 1) + top.bit_width()
+pub inline fn Nat.bit_width(self) -> Int {
+  top = @long.last() else return @word[0].bit_width()
+  64 * (@long.size - 1) + top.bit_width()
 }
 
 // Whether the bit that's worth 2^position is 1.
-pub fn Nat.has_bit(self, position: Int) -> Bool {
+pub inline fn Nat.has_bit(self, position: Int) -> Bool {
   require position >= 0
 
-  @limbs.get(position / 64) is some(limb) and ((limb >> (position % 64)) & 1) == 1
+  if @to_u64() is some(word) { return position < 64 and ((word >> position) & 1) == 1 }
+  @long.get(position / 64) is some(limb) and ((limb >> (position % 64)) & 1) == 1
 }
 
 // Whether any of the lowest `count` bits is 1.
-pub fn Nat.has_bits_below(self, count: Int) -> Bool {
-  lowest = @limbs.find_where(limb => limb != 0) else return false
-  64 * lowest + @limbs[lowest].trailing_zeros() < count
+pub inline fn Nat.has_bits_below(self, count: Int) -> Bool {
+  if @to_u64() is some(word) { return word != 0 and word.trailing_zeros() < count }
+  lowest = @long.find_where(limb => limb != 0) else panic("the top limb isn't zero")
+  64 * lowest + @long[lowest].trailing_zeros() < count
 }
 
-pub fn Nat.is_less(self, other: Nat) -> Bool { limbs.is_less(@limbs, other.limbs) }
-
-pub fn Nat.plus(self, other: Nat) -> Nat {
-  var sum = copy @limbs
-  sum.grow_to(other.limbs.size, 0)
-  if limbs.add(edit sum, other.limbs) { sum.push(1) }
-  Nat.from_limbs(sum)
+pub inline fn Nat.is_less(self, other: Nat) -> Bool {
+  if @to_u64() is some(a) and other.to_u64() is some(b) { return a < b }
+  limbs.is_less(@limbs(), other.limbs())
 }
 
-pub fn Nat.minus(self, other: Nat) -> Nat {
+pub inline fn Nat.plus(self, other: Nat) -> Nat {
+  if @to_u64() is some(a) and other.to_u64() is some(b) and a.checked_add(b) is some(sum) {
+    return Nat(sum)
+  }
+
+  long_sum(@limbs(), other.limbs())
+}
+
+pub inline fn Nat.minus(self, other: Nat) -> Nat {
   require not @is_less(other)
 
-  var rest = copy @limbs
-  _ = limbs.subtract(edit rest, other.limbs)
-  Nat.from_limbs(rest)
+  if @to_u64() is some(word) { return Nat(word - other.word[0]) }
+  long_difference(@long, other.limbs())
 }
 
 // Multiplies by 2^count, rounding down. So a negative count drops the lowest bits.
-pub fn Nat.shifted(self, count: Int) -> Nat {
+pub inline fn Nat.shifted(self, count: Int) -> Nat {
   width = @bit_width() + count
   if @is_zero() or width <= 0 { return Nat(0) }
+  if @to_u64() is some(word) and width <= 64 {
+    return Nat(if count >= 0 { word << count } else { word >> -count })
+  }
 
-  // Each limb of the result comes from two neighbors, with zeros beyond both ends of the number.
-  first = (-count).floor_div(64)
-  offset = (-count).floor_mod(64)
-  Nat.from_limbs(List.filled_by(width.ceil_div(64), i => {
-    limbs.bits_from(@limbs.get(first + i + 1) else 0, @limbs.get(first + i) else 0, offset)
-  }))
+  long_shift(@limbs(), count, width)
 }
 
 pub fn Nat.times(self, other: Nat) -> Nat {
-  Nat.from_limbs(multiplication.multiply(@limbs, other.limbs))
+  if other.to_u64() is some(word) { return @times_word(word) }
+  Nat.from_limbs(multiplication.multiply(@limbs(), other.long))
 }
 
 // Returns self * factor + addend.
-pub fn Nat.times_word(self, factor: u64, addend: u64 = 0) -> Nat {
-  var product = copy @limbs
-  carry = limbs.multiply_by_word(edit product, factor, addend)
-  product.push(carry)
-  Nat.from_limbs(product)
+pub inline fn Nat.times_word(self, factor: u64, addend: u64 = 0) -> Nat {
+  if @to_u64() is some(word) and limbs.multiply_words(word, factor, addend) is (low, 0) {
+    return Nat(low)
+  }
+
+  long_word_product(@limbs(), factor, addend)
 }
 
 // Returns the quotient and the remainder.
-pub fn Nat.divided_by_word(self, divisor: u64) -> (Nat, u64) {
+pub inline fn Nat.divided_by_word(self, divisor: u64) -> (Nat, u64) {
   require divisor > 0
 
-  var quotient = copy @limbs
-  remainder = limbs.divide_by_word(edit quotient, divisor)
-  (Nat.from_limbs(quotient), remainder)
+  if @to_u64() is some(word) { return (Nat(word / divisor), word % divisor) }
+  long_word_quotient(@long, divisor)
 }
 
 // Returns the quotient and the remainder.
@@ -110,8 +119,48 @@ pub fn Nat.divided_by(self, divisor: Nat) -> (Nat, Nat) {
 
   // Long division needs the divisor's top bit to be set, and a spare limb above the dividend.
   shift = (-divisor.bit_width()).floor_mod(64)
-  var rest = copy @shifted(shift).limbs
-  rest.grow_to(@limbs.size + 1, 0)
-  quotient = division.divide(edit rest, divisor.shifted(shift).limbs)
+  var rest = take @shifted(shift).long
+  rest.grow_to(@long.size + 1, 0)
+  quotient = division.divide(edit rest, divisor.shifted(shift).long)
   (Nat.from_limbs(quotient), Nat.from_limbs(rest).shifted(-shift))
+}
+
+fn long_sum(a: [u64], b: [u64]) -> Nat {
+  var sum = with_spare_limb(a, max(a.size, b.size))
+  _ = limbs.add(edit sum, b)
+  Nat.from_limbs(sum)
+}
+
+fn long_difference(number: [u64], amount: [u64]) -> Nat {
+  var rest = copy number
+  _ = limbs.subtract(edit rest, amount)
+  Nat.from_limbs(rest)
+}
+
+// Each limb of the result comes from two neighbors, with zeros beyond both ends of the number.
+fn long_shift(number: [u64], count: Int, width: Int) -> Nat {
+  first = (-count).floor_div(64)
+  offset = (-count).floor_mod(64)
+  Nat.from_limbs(List.filled_by(width.ceil_div(64), i => {
+    limbs.bits_from(number.get(first + i + 1) else 0, number.get(first + i) else 0, offset)
+  }))
+}
+
+fn long_word_product(number: [u64], factor: u64, addend: u64) -> Nat {
+  var product = with_spare_limb(number, number.size)
+  product[number.size] = limbs.multiply_by_word(edit product[..number.size], factor, addend)
+  Nat.from_limbs(product)
+}
+
+fn long_word_quotient(number: [u64], divisor: u64) -> (Nat, u64) {
+  var quotient = copy number
+  remainder = limbs.divide_by_word(edit quotient, divisor)
+  (Nat.from_limbs(quotient), remainder)
+}
+
+// Copies a number into `size` limbs and one more, to take a carry.
+fn with_spare_limb(number: [u64], size: Int) -> List<u64> {
+  var padded = List.filled(size + 1, u64(0))
+  padded[..number.size].copy_from(number)
+  padded
 }
