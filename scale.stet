@@ -6,36 +6,65 @@
 // the latest, when the power is exact.
 import ./arithmetic/nat { Nat }
 import ./base { Base }
+import ./word_power { WordPower }
 
 // A number that has been rounded down to a whole one.
 pub data Floor { whole: Nat, is_exact: Bool }
 
-// The factor radix^count * 2^shift, with the radix's own twos moved into the shift.
-pub type Scale { odd_part: u64, count: Int, shift: Int, power: Power }
+// The factor radix^count * 2^shift, with the radix's own twos moved into the shift. `word_power` is
+// tried first, and `power` isn't worked out unless that falls short.
+pub type Scale {
+  odd_part: u64,
+  count: Int,
+  shift: Int,
+  width: Int,
+  word_power: WordPower?,
+  power: Power? = none,
+}
 
 // The leading bits of a power. If `error` is 0, the power is exactly `leading`. Otherwise it's
 // strictly between `leading` and `leading + error`, times 2^dropped.
 type Power { leading: Nat, dropped: Int, error: u64 }
 
 // `width` is about how many bits the products will have. It only affects the speed.
-pub fn Scale.new(base: Base, count: Int, shift: Int, width: Int) -> Scale {
-  // The error takes up to 60 bits, and with the other 68, doubt is rare unless it's contrived.
-  power = Power(base.odd_part, count.abs(), width + 128)
-  Scale { odd_part: base.odd_part, count, shift: shift + base.twos * count, power }
+pub inline fn Scale.new(base: Base, count: Int, shift: Int, width: Int) -> Scale {
+  Scale {
+    odd_part: base.odd_part,
+    count,
+    shift: shift + base.twos * count,
+    width,
+    word_power: if width <= 64 { WordPower(base.odd_part, count) } else { none },
+  }
 }
 
-pub fn Scale.apply(edit self, number: Nat) -> Floor {
+pub inline fn Scale.apply(edit self, number: Nat) -> Floor {
   require not number.is_zero()
 
+  if @word_power is some(power) and number.to_u64() is some(word) {
+    if power.multiply(word, @shift) is some((whole, is_exact)) {
+      return Floor { whole: Nat(whole), is_exact }
+    }
+  }
+
+  @apply_long(number)
+}
+
+fn Scale.apply_long(edit self, number: Nat) -> Floor {
+  // The error takes up to 60 bits, and with the other 68, doubt is rare unless it's contrived.
+  var power = @power.take() else Power(@odd_part, @count.abs(), @width + 128)
   loop {
     attempt = if @count >= 0 {
-      @power.multiply(number, @shift)
+      power.multiply(number, @shift)
     } else {
-      @power.divide(number, @shift)
+      power.divide(number, @shift)
     }
 
-    if take attempt is some(floor) { return floor }
-    @power = Power(@odd_part, @count.abs(), 2 * @power.leading.bit_width())
+    if take attempt is some(floor) {
+      @power = power
+      return floor
+    }
+
+    power = Power(@odd_part, @count.abs(), 2 * power.leading.bit_width())
   }
 }
 
