@@ -89,19 +89,24 @@ fn Candidates.nearest(self) -> Nat {
 }
 
 fn digits_of(number: Nat, base: Base) -> List<Int> {
-  radix = u64(base.radix)
-  var digits = List<Int>()
-  for index, chunk in positional.to_digits(number, base.chunk_scale) {
-    start = digits.size
-    var rest = chunk
-    while rest > 0 {
-      digits.push(Int(rest % radix))
-      rest /= radix
-    }
+  if number.to_u64() is some(word) and word < base.chunk_scale { return unpack([word], base) }
+  unpack(positional.to_digits(number, base.chunk_scale), base)
+}
 
-    if index > 0 { digits.grow_to(start + base.chunk_size, 0) }
-    digits[start..].reverse()
+// The result has no zeros in front.
+fn unpack(chunks: [u64], base: Base) -> List<Int> {
+  radix = u64(base.radix)
+  var digits = List.filled(chunks.size * base.chunk_size, 0)
+  for index, chunk in chunks {
+    var rest = chunk
+    for at in reverse index * base.chunk_size..(index + 1) * base.chunk_size {
+      // Dividing by a constant is several times as fast.
+      quotient = if radix == 10 { rest / 10 } else { rest / radix }
+      digits[at] = Int(rest - quotient * radix)
+      rest = quotient
+    }
   }
 
+  digits.remove_range(0, digits.find_where(digit => digit != 0) else digits.size)
   digits
 }

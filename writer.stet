@@ -11,7 +11,9 @@ pub fn infinity(sign: Sign, radix: Int) -> Text {
 pub fn finite(numeral: Numeral) -> Text {
   Numeral { sign, radix, digits, exponent } = numeral
   whole_digits = digits.size + exponent
-  var out: Text = prefix(sign)
+  var out = ""
+  out.reserve(digits.size + 8)  // That's usually enough for the sign, the point and the exponent.
+  out.add(prefix(sign))
   if is_shorter_with_exponent(numeral) {
     add_digits(edit out, digits, radix, 1)
     out.push(if syntax.allows_e(radix) { 'e' } else { '@' })
