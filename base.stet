@@ -36,6 +36,8 @@ fn work_out(radix: Radix) -> Base {
   word = u64(radix)
   var chunk_size = 1, chunk_scale = word
   while chunk_scale.checked_mul(word) is some(larger) {
+    decreases u64.max_value() - chunk_scale
+
     chunk_scale = larger
     chunk_size += 1
   }

@@ -29,6 +29,15 @@ pub Float is Equal
 // A value, and what was lost in rounding to it. An overflow is always inexact too.
 pub data Rounded { value: Float, is_inexact: Bool, did_overflow: Bool }
 
+// What holds of every finite number that's rounded, whatever the arithmetic came to.
+pub spec fn Rounded.is_honest(self, format: Format, sign: Sign, rounding: Round) -> Bool {
+  is_toward_zero = (rounding, sign) is (:down, _) | (:floor, :plus) | (:ceiling, :minus)
+  @value.format == format
+    and @value.sign == sign
+    and (@value.magnitude is :infinite) == (@did_overflow and not is_toward_zero)
+    and (@is_inexact or not @did_overflow)
+}
+
 // Makes a format from numbers that came from outside, or returns none if they're out of range.
 pub fn Format.checked(precision: Int, min_exponent: Int, max_exponent: Int) -> Format? {
   if min_exponent > max_exponent { return none }
@@ -80,6 +89,8 @@ pub fn Format.round(
   exponent: Int,
   rounding: Round = :half_even,
 ) -> Rounded {
+  claim result.is_honest(self, sign, rounding)
+
   if significand.is_zero() { return exactly(@zero(sign)) }
   if exponent > @max_exponent { return overflow(self, sign, rounding) }
 

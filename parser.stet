@@ -28,6 +28,9 @@ pub InvalidLiteral is Shown {
 type Cursor { text: [u8], at: Size } where at <= text.size
 
 pub fn parse(text: [u8], radix: Radix) -> Literal fails InvalidLiteral {
+  claim terminates
+  claim if fails InvalidLiteral { position, .. } { 0 <= position <= text.size }
+
   var cursor = Cursor { text, at: 0 }
   sign = cursor.sign()
   if is_infinity(text[cursor.at..], radix) { return :infinite(sign) }
@@ -101,6 +104,8 @@ fn Cursor.digits(edit self, edit digits: Digits) -> Size {
 }
 
 fn Cursor.large_digit(edit self, radix: Radix) -> Int? {
+  require radix > syntax.largest_lettered_radix
+
   position = @at
   digit = try @decimal(radix)
   if digit == radix { fail InvalidLiteral { position, problem: :digit_too_large } }
@@ -108,6 +113,8 @@ fn Cursor.large_digit(edit self, radix: Radix) -> Int? {
 }
 
 fn Cursor.exponent(edit self) -> Int {
+  claim if succeeds { -far_exponent <= result <= far_exponent }
+
   sign = @sign()
   size = @decimal(far_exponent)
     else fail InvalidLiteral { position: @at, problem: :missing_exponent }
@@ -117,6 +124,8 @@ fn Cursor.exponent(edit self) -> Int {
 // Reads a decimal number of any length, and returns it or `limit`, whichever is smaller.
 fn Cursor.decimal(edit self, limit: Int) -> Int? {
   require limit >= 9
+
+  claim if result is some(number) { 0 <= number <= limit }
 
   var number = try @digit(10)
   while @digit(10) is some(digit) { number = Int(min(i128(number) * 10 + digit, i128(limit))) }

@@ -61,6 +61,8 @@ pub fn print(value: Float, radix: Radix = 10) -> Text {
 
 // Rounds a numeral's exact value to the format.
 pub fn read_numeral(numeral: Numeral, format: Format, rounding: Round = :half_even) -> Rounded {
+  claim result.is_honest(format, numeral.sign, rounding)
+
   reading.round(numerals.to_exact(numeral), format, rounding)
 }
 

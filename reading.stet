@@ -16,6 +16,8 @@ pub const far_exponent = 1 << 60
 pub fn round(number: Exact, format: Format, rounding: Round) -> Rounded {
   require number.exponent.abs() <= 2 * far_exponent, number.twos.abs() <= far_exponent
 
+  claim result.is_honest(format, number.sign, rounding)
+
   if number.digits.is_zero() { return float.exactly(format.zero(number.sign)) }
 
   // The number's top bit is worth from 2^(estimate - 1) to 2^(estimate + 2). Those bounds only slip

@@ -16,6 +16,7 @@ pub fn divide(edit rest: [u64], divisor: [u64]) -> List<u64> {
   quotient
 }
 
+// allow(may-not-terminate): every second level halves the quotient, down to `recursion_size`.
 fn fill(edit quotient: [u64], edit rest: [u64], divisor: [u64]) {
   require divisor.size >= 1, rest.size == quotient.size + divisor.size
 

@@ -5,6 +5,7 @@ import ./limbs
 const karatsuba_size = 32
 
 // Returns a product of a.size + b.size limbs.
+// allow(may-not-terminate): each level about halves the longer number, down to `karatsuba_size`.
 pub fn multiply(a: [u64], b: [u64]) -> List<u64> {
   var product = List.filled(a.size + b.size, u64(0))
   if a.size >= b.size { fill(edit product, a, b) } else { fill(edit product, b, a) }

@@ -32,6 +32,7 @@ fn splitting_powers(radix: u64, size: Int) -> List<Nat> {
 // The last 2^level digits are split off, which is as many as can be while some are left.
 fn top_level(size: Int) -> Int { (size - 1).bit_width() - 1 }
 
+// allow(may-not-terminate): each part is split at a lower level than the whole was.
 fn joined(digits: [u64], radix: u64, powers: [Nat]) -> Nat {
   if digits.size <= short_size {
     var number = Nat(0)
@@ -46,6 +47,7 @@ fn joined(digits: [u64], radix: u64, powers: [Nat]) -> Nat {
 }
 
 // Fills `digits`, which has room for the number, with zeros in front.
+// allow(may-not-terminate): each part is split at a lower level than the whole was.
 fn split(edit digits: [u64], take number: Nat, radix: u64, powers: [Nat]) {
   if digits.size <= short_size {
     var rest = number
