@@ -1,5 +1,20 @@
 // Arithmetic on limbs, the 64-bit digits of a big integer. The lowest limb comes first.
 
+// What a 1 is worth in the limb at this index.
+spec fn place(index: Int) -> Int {
+  claim result >= 1
+
+  if index <= 0 { 1 } else { (1 << 64) * place(index - 1) }
+}
+
+// The number that some limbs stand for.
+spec fn value(limbs: [u64]) -> Int {
+  claim 0 <= result < place(limbs.size)
+
+  top = limbs.last() else return 0
+  value(limbs[..limbs.size - 1]) + top * place(limbs.size - 1)
+}
+
 // Returns a + b + carry, as its low word and the carry out.
 inline fn add_words(a: u64, b: u64, carry: Bool) -> (u64, Bool) {
   claim result.0 + (Int(result.1) << 64) == a + b + Int(carry)
@@ -28,9 +43,19 @@ pub inline fn multiply_words(a: u64, b: u64, c: u64) -> (u64, u64) {
 pub fn add(edit sum: [u64], addend: [u64]) -> Bool {
   require addend.size <= sum.size
 
+  claim value(sum) + Int(result) * place(sum.size) == value(old sum) + value(addend)
+
   var carry = false
-  for i in 0..addend.size { (sum[i], carry) = add_words(sum[i], addend[i], carry) }
+  for i in 0..addend.size {
+    invariant sum[i..] == (old sum)[i..]
+    invariant value(sum[..i]) + Int(carry) * place(i) == value((old sum)[..i]) + value(addend[..i])
+
+    (sum[i], carry) = add_words(sum[i], addend[i], carry)
+  }
+
   for i in addend.size..sum.size {
+    invariant value(sum) + Int(carry) * place(i) == value(old sum) + value(addend)
+
     if not carry { break }
     (sum[i], carry) = add_words(sum[i], 0, carry)
   }
@@ -42,12 +67,20 @@ pub fn add(edit sum: [u64], addend: [u64]) -> Bool {
 pub fn subtract(edit rest: [u64], amount: [u64]) -> Bool {
   require amount.size <= rest.size
 
+  claim value(rest) - Int(result) * place(rest.size) == value(old rest) - value(amount)
+
   var borrow = false
   for i in 0..amount.size {
+    invariant rest[i..] == (old rest)[i..]
+    invariant value(rest[..i]) - Int(borrow) * place(i)
+      == value((old rest)[..i]) - value(amount[..i])
+
     (rest[i], borrow) = subtract_words(rest[i], amount[i], borrow)
   }
 
   for i in amount.size..rest.size {
+    invariant value(rest) - Int(borrow) * place(i) == value(old rest) - value(amount)
+
     if not borrow { break }
     (rest[i], borrow) = subtract_words(rest[i], 0, borrow)
   }
@@ -57,8 +90,13 @@ pub fn subtract(edit rest: [u64], amount: [u64]) -> Bool {
 
 // Sets `number` to number * factor + addend, and returns the limb that doesn't fit in it.
 pub fn multiply_by_word(edit number: [u64], factor: u64, addend: u64) -> u64 {
+  claim value(number) + result * place(number.size) == value(old number) * factor + addend
+
   var carry = addend
   for i in 0..number.size {
+    invariant number[i..] == (old number)[i..]
+    invariant value(number[..i]) + carry * place(i) == value((old number)[..i]) * factor + addend
+
     (number[i], carry) = multiply_words(number[i], factor, carry)
   }
 
@@ -69,9 +107,23 @@ pub fn multiply_by_word(edit number: [u64], factor: u64, addend: u64) -> u64 {
 pub fn divide_by_word(edit number: [u64], divisor: u64) -> u64 {
   require divisor > 0
 
+  claim value(number) * divisor + result == value(old number) and result < divisor
+
   var remainder: u64 = 0
   for i in reverse 0..number.size {
+    invariant remainder < divisor and number[..i] == (old number)[..i]
+    invariant (value(number) - value(number[..i])) * divisor + remainder * place(i)
+      == value(old number) - value((old number)[..i])
+
+    spec before = number
+    spec carried = remainder
     (number[i], remainder) = remainder.div_wide(number[i], divisor)
+    proof one_limb_changed(before, number, i)
+    prove (number[i] * divisor + remainder) * place(i)
+      == carried * place(i + 1) + before[i] * place(i)
+    prove value(number) - value(number[..i])
+      == value(before) - value(before[..i + 1]) + number[i] * place(i)
+    prove value((old number)[..i + 1]) == value((old number)[..i]) + before[i] * place(i)
   }
 
   remainder
@@ -81,8 +133,14 @@ pub fn divide_by_word(edit number: [u64], divisor: u64) -> u64 {
 pub fn add_multiple(edit sum: [u64], number: [u64], factor: u64) -> u64 {
   require sum.size == number.size
 
+  claim value(sum) + result * place(sum.size) == value(old sum) + value(number) * factor
+
   var carry: u64 = 0
   for i in 0..number.size {
+    invariant sum[i..] == (old sum)[i..]
+    invariant value(sum[..i]) + carry * place(i)
+      == value((old sum)[..i]) + value(number[..i]) * factor
+
     (low, high) = multiply_words(number[i], factor, sum[i])
     sum[i] = low +% carry
     carry = high + u64(Int(sum[i] < low))
@@ -95,8 +153,14 @@ pub fn add_multiple(edit sum: [u64], number: [u64], factor: u64) -> u64 {
 pub fn subtract_multiple(edit rest: [u64], number: [u64], factor: u64) -> u64 {
   require rest.size == number.size
 
+  claim value(rest) - result * place(rest.size) == value(old rest) - value(number) * factor
+
   var borrow: u64 = 0
   for i in 0..number.size {
+    invariant rest[i..] == (old rest)[i..]
+    invariant value(rest[..i]) - borrow * place(i)
+      == value((old rest)[..i]) - value(number[..i]) * factor
+
     (low, high) = multiply_words(number[i], factor, borrow)
     borrow = high + u64(Int(rest[i] < low))
     rest[i] = rest[i] -% low
@@ -121,4 +185,13 @@ pub inline fn bits_from(high: u64, low: u64, offset: Int) -> u64 {
 
   if offset == 0 { return low }
   (high <<% (64 - offset)) | (low >> offset)
+}
+
+proof fn one_limb_changed(before: [u64], after: [u64], index: Int) {
+  require 0 <= index < before.size, after == before.with_item_at(index, after[index])
+
+  claim value(after) == value(before) + (after[index] - before[index]) * place(index)
+
+  last = before.size - 1
+  if index < last { one_limb_changed(before[..last], after[..last], index) }
 }
