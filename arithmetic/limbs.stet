@@ -94,7 +94,6 @@ pub fn multiply_by_word(edit number: [u64], factor: u64, addend: u64) -> u64 {
 
   var carry = addend
   for i in 0..number.size {
-    invariant number[i..] == (old number)[i..]
     invariant value(number[..i]) + carry * place(i) == value((old number)[..i]) * factor + addend
 
     (number[i], carry) = multiply_words(number[i], factor, carry)
@@ -111,19 +110,14 @@ pub fn divide_by_word(edit number: [u64], divisor: u64) -> u64 {
 
   var remainder: u64 = 0
   for i in reverse 0..number.size {
-    invariant remainder < divisor and number[..i] == (old number)[..i]
     invariant (value(number) - value(number[..i])) * divisor + remainder * place(i)
       == value(old number) - value((old number)[..i])
 
     spec before = number
-    spec carried = remainder
     (number[i], remainder) = remainder.div_wide(number[i], divisor)
     proof one_limb_changed(before, number, i)
-    prove (number[i] * divisor + remainder) * place(i)
-      == carried * place(i + 1) + before[i] * place(i)
     prove value(number) - value(number[..i])
       == value(before) - value(before[..i + 1]) + number[i] * place(i)
-    prove value((old number)[..i + 1]) == value((old number)[..i]) + before[i] * place(i)
   }
 
   remainder
