@@ -3,6 +3,7 @@
 import ./division
 import ./limbs
 import ./multiplication
+import ./positional
 
 // A number is either in `word` or in `long`, and the other is zero or empty. Each number has one
 // representation, so `==` compares values. The word is an array so that it can be lent as limbs.
@@ -10,6 +11,16 @@ pub type Nat { word: [u64; 1], long: List<u64> }
   where long.size == 0 or (long.size >= 2 and long[long.size - 1] != 0 and word[0] == 0)
 
 pub Nat is Equal
+
+// A number is shown in decimal.
+pub Nat is Shown {
+  fn text(self) -> Text {
+    chunks = positional.to_digits(self, 10_000_000_000_000_000_000)
+    var out = "{chunks.first() else return "0"}"
+    for chunk in chunks[1..] { out.add(chunk.zero_pad(19)) }
+    out
+  }
+}
 
 pub inline fn Nat.new(word: u64) -> Nat { Nat { word: [word], long: [] } }
 

@@ -101,3 +101,5 @@ test "long products and quotients are right" (seed: u64) {
   // This quotient is all ones, so that every guess is the largest that fits.
   expect_division(y.shifted(64 * rng.between(1, 200)).minus(Nat(1)), y)
 }
+
+test "a number is shown in decimal" (a: Limbs) { expect "{number(a)}" == number(a).big().decimal() }
