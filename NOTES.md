@@ -16,3 +16,10 @@
 5. A literal far out of range is settled cheaply.
 6. Text that isn't a literal is refused. It's never guessed at, and never crashes the caller.
 7. Every value fits its format, and has just one representation in it.
+
+## Other rules
+- Of two shortest literals that are equally near a value, the one whose digits make an even number
+  is printed.
+- Zeros that only hold a place aren't significant digits, so `65500` has three.
+- A literal that spells an infinity is exact, and isn't an overflow.
+- A number too small for the format is only reported as inexact. There's no flag for underflow.
