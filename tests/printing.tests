@@ -86,3 +86,9 @@ test "the ends of the widest exponent range print and read back" {
     expect read(print(value, radix), format, radix).value == value
   }
 }
+
+test "of two shortest literals that are equally near, the even one is printed" {
+  format = Format { precision: 2, min_exponent: -9, max_exponent: 9 }
+  expect print(read("0.75", format).value) == "0.8"
+  expect print(read("0.25", Format { ..format, precision: 1 }).value) == "0.2"
+}
