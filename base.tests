@@ -24,3 +24,9 @@ test "a chunk is as long as a word allows" {
   expect Base(10).chunk_size == 19 and Base(10).chunk_scale == 10_000_000_000_000_000_000
   expect Base(2).chunk_size == 63 and Base(1 << 32).chunk_size == 1
 }
+
+// 2443 is the first radix whose logarithm is short by more than one unit. By logarithms to 120
+// decimal places, 2443^100_040_516_738_184 is just above this power of two.
+test "a count of digits allows for all of the logarithm's error" {
+  expect Base(2443).digits_in(1_125_899_807_950_587) == 100_040_516_738_183
+}
