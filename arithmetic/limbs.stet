@@ -1,18 +1,23 @@
 // Arithmetic on limbs, the 64-bit digits of a big integer. The lowest limb comes first.
+part proofs/limbs
 
 // What a 1 is worth in the limb at this index.
-spec fn place(index: Int) -> Int {
+pub spec fn place(index: Int) -> Int {
   claim result >= 1
 
   if index <= 0 { 1 } else { (1 << 64) * place(index - 1) }
 }
 
 // The number that some limbs stand for.
-spec fn value(limbs: [u64]) -> Int {
+pub spec fn value(limbs: [u64]) -> Int {
   claim 0 <= result < place(limbs.size)
 
   top = limbs.last() else return 0
   value(limbs[..limbs.size - 1]) + top * place(limbs.size - 1)
+}
+
+pub spec fn has_no_zero_on_top(limbs: [u64]) -> Bool {
+  limbs.size == 0 or limbs[limbs.size - 1] != 0
 }
 
 // Returns a + b + carry, as its low word and the carry out.
@@ -165,8 +170,18 @@ pub fn subtract_multiple(edit rest: [u64], number: [u64], factor: u64) -> u64 {
 
 // Whether a < b. If one has more limbs, its top limb mustn't be zero.
 pub fn is_less(a: [u64], b: [u64]) -> Bool {
+  proved require a.size == b.size or (has_no_zero_on_top(a) and has_no_zero_on_top(b))
+
+  claim result == (value(a) < value(b))
+
+  proof longer_is_larger(a, b)
+  proof longer_is_larger(b, a)
   if a.size != b.size { return a.size < b.size }
   for i in reverse 0..a.size {
+    invariant value(a) - value(b) == value(a[..i]) - value(b[..i])
+
+    proof top_limb_decides(a[..i + 1], b[..i + 1])
+    proof top_limb_decides(b[..i + 1], a[..i + 1])
     if a[i] != b[i] { return a[i] < b[i] }
   }
 

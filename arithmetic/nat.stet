@@ -12,6 +12,15 @@ pub type Nat { word: [u64; 1], long: List<u64> }
 
 pub Nat is Equal
 
+// The number that this stands for, which the claims below compare with plain arithmetic.
+pub spec fn Nat.value(self) -> Int {
+  opaque
+
+  claim result >= 0
+
+  @word[0] + limbs.value(@long)
+}
+
 // A number is shown in decimal.
 pub Nat is Shown {
   fn text(self) -> Text {
@@ -22,25 +31,45 @@ pub Nat is Shown {
   }
 }
 
-pub inline fn Nat.new(word: u64) -> Nat { Nat { word: [word], long: [] } }
+pub inline fn Nat.new(word: u64) -> Nat {
+  claim result.value() == word
+
+  Nat { word: [word], long: [] }
+}
 
 // Makes a number from its 64-bit limbs, lowest first.
 pub fn Nat.from_limbs(take words: List<u64>) -> Nat {
-  while words.last() == 0 { _ = words.pop() }
+  claim result.value() == limbs.value(old words)
+
+  while words.last() == 0 {
+    invariant limbs.value(words) == limbs.value(old words)
+
+    _ = words.pop()
+  }
+
   if words.size <= 1 { Nat(words.first() else 0) } else { Nat { word: [0], long: words } }
 }
 
 // The number's 64-bit limbs, lowest first, with no zero on top.
 pub inline fn Nat.limbs(self) -> [u64] {
+  claim limbs.value(result) == @value() and limbs.has_no_zero_on_top(result)
+
   if @word[0] != 0 { @word[..] } else { @long[..] }
 }
 
 // Returns none if the number needs more than 64 bits.
 pub inline fn Nat.to_u64(self) -> u64? {
+  claim if result is some(word) { word == @value() } else { @value() >= 1 << 64 }
+
+  proof limbs.longer_is_larger([u64.max_value()], @long)
   if @long.is_empty() { @word[0] } else { none }
 }
 
-pub inline fn Nat.is_zero(self) -> Bool { @to_u64() == 0 }
+pub inline fn Nat.is_zero(self) -> Bool {
+  claim result == (@value() == 0)
+
+  @to_u64() == 0
+}
 
 pub inline fn Nat.is_odd(self) -> Bool { @has_bit(0) }
 
@@ -66,11 +95,15 @@ pub inline fn Nat.has_bits_below(self, count: Int) -> Bool {
 }
 
 pub inline fn Nat.is_less(self, other: Nat) -> Bool {
+  claim result == (@value() < other.value())
+
   if @to_u64() is some(a) and other.to_u64() is some(b) { return a < b }
   limbs.is_less(@limbs(), other.limbs())
 }
 
 pub inline fn Nat.plus(self, other: Nat) -> Nat {
+  claim result.value() == @value() + other.value()
+
   if @to_u64() is some(a) and other.to_u64() is some(b) and a.checked_add(b) is some(sum) {
     return Nat(sum)
   }
@@ -80,6 +113,8 @@ pub inline fn Nat.plus(self, other: Nat) -> Nat {
 
 pub inline fn Nat.minus(self, other: Nat) -> Nat {
   require not @is_less(other)
+
+  claim result.value() == @value() - other.value()
 
   if @to_u64() is some(word) { return Nat(word - other.word[0]) }
   long_difference(@long, other.limbs())
@@ -103,6 +138,8 @@ pub fn Nat.times(self, other: Nat) -> Nat {
 
 // Returns self * factor + addend.
 pub inline fn Nat.times_word(self, factor: u64, addend: u64 = 0) -> Nat {
+  claim result.value() == @value() * factor + addend
+
   if @to_u64() is some(word) and limbs.multiply_words(word, factor, addend) is (low, 0) {
     return Nat(low)
   }
@@ -113,6 +150,8 @@ pub inline fn Nat.times_word(self, factor: u64, addend: u64 = 0) -> Nat {
 // Returns the quotient and the remainder.
 pub inline fn Nat.divided_by_word(self, divisor: u64) -> (Nat, u64) {
   require divisor > 0
+
+  claim result.0.value() * divisor + result.1 == @value() and result.1 < divisor
 
   if @to_u64() is some(word) { return (Nat(word / divisor), word % divisor) }
   long_word_quotient(@long, divisor)
@@ -137,12 +176,20 @@ pub fn Nat.divided_by(self, divisor: Nat) -> (Nat, Nat) {
 }
 
 fn long_sum(a: [u64], b: [u64]) -> Nat {
+  claim result.value() == limbs.value(a) + limbs.value(b)
+
   var sum = with_spare_limb(a, max(a.size, b.size))
+  proof limbs.place_grows(a.size, sum.size - 1)
+  proof limbs.place_grows(b.size, sum.size - 1)
   _ = limbs.add(edit sum, b)
   Nat.from_limbs(sum)
 }
 
 fn long_difference(number: [u64], amount: [u64]) -> Nat {
+  proved require limbs.value(amount) <= limbs.value(number)
+
+  claim result.value() == limbs.value(number) - limbs.value(amount)
+
   var rest = copy number
   _ = limbs.subtract(edit rest, amount)
   Nat.from_limbs(rest)
@@ -158,12 +205,16 @@ fn long_shift(number: [u64], count: Int, width: Int) -> Nat {
 }
 
 fn long_word_product(number: [u64], factor: u64, addend: u64) -> Nat {
+  claim result.value() == limbs.value(number) * factor + addend
+
   var product = with_spare_limb(number, number.size)
   product[number.size] = limbs.multiply_by_word(edit product[..number.size], factor, addend)
   Nat.from_limbs(product)
 }
 
 fn long_word_quotient(number: [u64], divisor: u64) -> (Nat, u64) {
+  claim result.0.value() * divisor + result.1 == limbs.value(number) and result.1 < divisor
+
   var quotient = copy number
   remainder = limbs.divide_by_word(edit quotient, divisor)
   (Nat.from_limbs(quotient), remainder)
@@ -171,7 +222,11 @@ fn long_word_quotient(number: [u64], divisor: u64) -> (Nat, u64) {
 
 // Copies a number into `size` limbs and one more, to take a carry.
 fn with_spare_limb(number: [u64], size: Int) -> List<u64> {
+  claim result.size == size + 1 and result[..number.size] == number
+  claim limbs.value(result) == limbs.value(number)
+
   var padded = List.filled(size + 1, u64(0))
   padded[..number.size].copy_from(number)
+  proof limbs.zeros_on_top(padded, number.size)
   padded
 }
