@@ -1,6 +1,8 @@
 // Arithmetic on limbs, the 64-bit digits of a big integer. The lowest limb comes first.
 part proofs/limbs
 
+import ./bits
+
 // What a 1 is worth in the limb at this index.
 pub spec fn place(index: Int) -> Int {
   claim result >= 1

@@ -1,5 +1,6 @@
 // Natural numbers of any size. One that fits in a word is kept off the heap, and each operation
 // tries that case first, since it's all that the everyday formats need.
+import ./bits
 import ./division
 import ./limbs
 import ./multiplication
@@ -71,10 +72,17 @@ pub inline fn Nat.is_zero(self) -> Bool {
   @to_u64() == 0
 }
 
-pub inline fn Nat.is_odd(self) -> Bool { @has_bit(0) }
+pub inline fn Nat.is_odd(self) -> Bool {
+  claim result == (@value() % 2 == 1)
+
+  @has_bit(0)
+}
 
 // The number of bits up to the highest 1, which is 0 for zero.
 pub inline fn Nat.bit_width(self) -> Int {
+  claim bits.has_width(@value(), result)
+
+  proof if @long.is_empty() { bits.width_of_word(@word[0]) } else { limbs.width_of_limbs(@long) }
   top = @long.last() else return @word[0].bit_width()
   64 * (@long.size - 1) + top.bit_width()
 }
@@ -83,14 +91,25 @@ pub inline fn Nat.bit_width(self) -> Int {
 pub inline fn Nat.has_bit(self, position: Int) -> Bool {
   require position >= 0
 
+  claim result == (@value() / pow2(position) % 2 == 1)
+
+  proof {
+    limbs.bit_of_limb(@limbs(), position)
+    if @limbs().get(position / 64) is some(limb) { bits.word_shifts(limb, position % 64) }
+  }
+
   if @to_u64() is some(word) { return position < 64 and ((word >> position) & 1) == 1 }
   @long.get(position / 64) is some(limb) and ((limb >> (position % 64)) & 1) == 1
 }
 
 // Whether any of the lowest `count` bits is 1.
 pub inline fn Nat.has_bits_below(self, count: Int) -> Bool {
+  claim result == (@value() % pow2(count) != 0)
+
+  proof if @word[0] != 0 { bits.trailing_zeros_divide(@word[0], count) }
   if @to_u64() is some(word) { return word != 0 and word.trailing_zeros() < count }
   lowest = @long.find_where(limb => limb != 0) else panic("the top limb isn't zero")
+  proof limbs.bits_below_lowest_limb(@long, lowest, count)
   64 * lowest + @long[lowest].trailing_zeros() < count
 }
 

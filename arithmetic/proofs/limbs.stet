@@ -26,3 +26,136 @@ proof fn top_limb_decides(a: [u64], b: [u64]) {
 
   claim if a[a.size - 1] < b[b.size - 1] { value(a) < value(b) }
 }
+
+pub proof fn place_of_sum(a: Int, b: Int) {
+  require a >= 0, b >= 0
+
+  claim place(a + b) == place(a) * place(b)
+
+  if b > 0 { place_of_sum(a, b - 1) }
+}
+
+pub proof fn place_is_power_of_two(index: Int) {
+  claim place(index) == pow2(64 * index)
+
+  if index > 0 {
+    place_is_power_of_two(index - 1)
+    pow2_of_sum(64, 64 * (index - 1))
+    bits.word_is_64_bits()
+  }
+}
+
+pub proof fn split(limbs: [u64], at: Int) {
+  require 0 <= at <= limbs.size
+
+  claim value(limbs) == value(limbs[..at]) + value(limbs[at..]) * place(at)
+
+  last = limbs.size - 1
+  if at <= last {
+    split(limbs[..last], at)
+    place_of_sum(last - at, at)
+    prove value(limbs[at..]) == value(limbs[at..last]) + limbs[last] * place(last - at)
+  }
+}
+
+pub proof fn width_of_limbs(limbs: [u64]) {
+  require limbs.size > 0, has_no_zero_on_top(limbs)
+
+  spec last = limbs.size - 1
+
+  claim bits.has_width(value(limbs), 64 * last + limbs[last].bit_width())
+
+  bits.width_of_word(limbs[last])
+  place_is_power_of_two(last)
+  bits.width_of_join(limbs[last], limbs[last].bit_width(), value(limbs[..last]), 64 * last)
+}
+
+// A number's limb, with zeros beyond both of its ends.
+spec fn limb_at(limbs: [u64], index: Int) -> u64 {
+  if 0 <= index < limbs.size { limbs[index] } else { 0 }
+}
+
+// The number that a limb and all those above it make.
+spec fn from_limb(limbs: [u64], index: Int) -> Int {
+  opaque
+
+  claim result >= 0
+
+  if index < 0 { value(limbs) * place(-index) } else { value(limbs[min(index, limbs.size)..]) }
+}
+
+proof fn from_limb_steps(limbs: [u64], index: Int) {
+  claim from_limb(limbs, index) == limb_at(limbs, index) + (1 << 64) * from_limb(limbs, index + 1)
+
+  if 0 <= index < limbs.size { split(limbs[index..], 1) }
+}
+
+// Skipping whole limbs and then some bits is one shift.
+proof fn from_limb_is_shifted(limbs: [u64], index: Int, offset: Int) {
+  require 0 <= offset < 64
+
+  claim from_limb(limbs, index) / pow2(offset) == bits.shifted(value(limbs), -64 * index - offset)
+
+  if index < 0 {
+    place_is_power_of_two(-index)
+    bits.low_bits_of_join(value(limbs), 0, -64 * index, offset)
+  } else {
+    if index <= limbs.size { split(limbs, index) } else { place_grows(limbs.size, index) }
+    prove from_limb(limbs, index) == value(limbs) / place(index) by {
+      division_is_unique(
+        value(limbs),
+        place(index),
+        from_limb(limbs, index),
+        value(limbs[..min(index, limbs.size)]),
+      )
+    }
+
+    place_is_power_of_two(index)
+    pow2_of_sum(64 * index, offset)
+    bits.dividing_twice(value(limbs), place(index), pow2(offset))
+  }
+}
+
+pub proof fn bit_of_limb(limbs: [u64], position: Int) {
+  require position >= 0
+
+  spec (index, offset) = (position / 64, position % 64)
+
+  claim value(limbs) / pow2(position) % 2
+    == if index < limbs.size { limbs[index] / pow2(offset) % 2 } else { 0 }
+
+  from_limb_is_shifted(limbs, index, offset)
+  from_limb_steps(limbs, index)
+  bits.word_is_64_bits()
+  bits.low_bits_of_join(from_limb(limbs, index + 1), limb_at(limbs, index), 64, offset)
+  prove pow2(64 - offset) == 2 * pow2(63 - offset)
+}
+
+pub proof fn bits_below_lowest_limb(limbs: [u64], lowest: Int, count: Int) {
+  require 0 <= lowest < limbs.size, limbs[lowest] != 0, every i in 0..lowest { limbs[i] == 0 }
+
+  claim (64 * lowest + limbs[lowest].trailing_zeros() < count) == (value(limbs) % pow2(count) != 0)
+
+  upper = from_limb(limbs, lowest)
+  split(limbs, lowest)
+  zeros_on_top(limbs[..lowest], 0)
+  place_is_power_of_two(lowest)
+  prove value(limbs) == upper * pow2(64 * lowest)
+  rest = count - 64 * lowest
+  if rest <= 0 {
+    if count >= 0 { bits.low_bits_of_join(upper, 0, 64 * lowest, count) }
+  } else {
+    pow2_of_sum(64 * lowest, rest)
+    bits.dividing_twice(value(limbs), pow2(64 * lowest), pow2(rest))
+    index_splits(upper, 0, pow2(64 * lowest))
+    prove (value(limbs) % pow2(count) != 0) == (upper % pow2(rest) != 0)
+    from_limb_steps(limbs, lowest)
+    bits.word_is_64_bits()
+    bits.trailing_zeros_divide(limbs[lowest], rest)
+    bits.low_bits_of_join(from_limb(limbs, lowest + 1), limbs[lowest], 64, min(rest, 64))
+    if rest > 64 {
+      pow2_of_sum(64, rest - 64)
+      bits.dividing_twice(upper, pow2(64), pow2(rest - 64))
+    }
+  }
+}
