@@ -194,6 +194,12 @@ pub fn is_less(a: [u64], b: [u64]) -> Bool {
 pub inline fn bits_from(high: u64, low: u64, offset: Int) -> u64 {
   require 0 <= offset < 64
 
+  claim result == high % pow2(offset) * pow2(64 - offset) + low / pow2(offset) by {
+    pow2_is_shift(offset)
+    pow2_is_shift(64 - offset)
+    cases offset
+  }
+
   if offset == 0 { return low }
   (high <<% (64 - offset)) | (low >> offset)
 }

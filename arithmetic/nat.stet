@@ -141,9 +141,13 @@ pub inline fn Nat.minus(self, other: Nat) -> Nat {
 
 // Multiplies by 2^count, rounding down. So a negative count drops the lowest bits.
 pub inline fn Nat.shifted(self, count: Int) -> Nat {
+  claim result.value() == bits.shifted(@value(), count)
+
   width = @bit_width() + count
+  proof if @value() > 0 { bits.width_of_shifted(@value(), width - count, count) }
   if @is_zero() or width <= 0 { return Nat(0) }
   if @to_u64() is some(word) and width <= 64 {
+    proof bits.word_shifts(word, count.abs())
     return Nat(if count >= 0 { word << count } else { word >> -count })
   }
 
@@ -216,11 +220,19 @@ fn long_difference(number: [u64], amount: [u64]) -> Nat {
 
 // Each limb of the result comes from two neighbors, with zeros beyond both ends of the number.
 fn long_shift(number: [u64], count: Int, width: Int) -> Nat {
+  proved require bits.has_width(bits.shifted(limbs.value(number), count), width)
+
+  claim result.value() == bits.shifted(limbs.value(number), count)
+
   first = (-count).floor_div(64)
   offset = (-count).floor_mod(64)
-  Nat.from_limbs(List.filled_by(width.ceil_div(64), i => {
+  words = List.filled_by(width.ceil_div(64), i => {
     limbs.bits_from(number.get(first + i + 1) else 0, number.get(first + i) else 0, offset)
-  }))
+  })
+
+  proof pow2_grows(width, 64 * words.size)
+  proof limbs.limbs_of_shift(number, words, first, offset)
+  Nat.from_limbs(words)
 }
 
 fn long_word_product(number: [u64], factor: u64, addend: u64) -> Nat {

@@ -71,7 +71,7 @@ pub proof fn width_of_limbs(limbs: [u64]) {
 }
 
 // A number's limb, with zeros beyond both of its ends.
-spec fn limb_at(limbs: [u64], index: Int) -> u64 {
+pub spec fn limb_at(limbs: [u64], index: Int) -> u64 {
   if 0 <= index < limbs.size { limbs[index] } else { 0 }
 }
 
@@ -158,4 +158,53 @@ pub proof fn bits_below_lowest_limb(limbs: [u64], lowest: Int, count: Int) {
       bits.dividing_twice(upper, pow2(64), pow2(rest - 64))
     }
   }
+}
+
+// Limb `index` of a shifted number comes from two neighbors.
+pub spec fn shifted_limb(limbs: [u64], index: Int, offset: Int) -> Int {
+  limb_at(limbs, index + 1) % pow2(offset) * pow2(64 - offset)
+    + limb_at(limbs, index) / pow2(offset)
+}
+
+proof fn shifted_limb_steps(limbs: [u64], index: Int, offset: Int) {
+  require 0 <= offset < 64
+
+  claim from_limb(limbs, index) / pow2(offset)
+    == shifted_limb(limbs, index, offset) + (1 << 64) * (from_limb(limbs, index + 1) / pow2(offset))
+
+  from_limb_steps(limbs, index)
+  from_limb_steps(limbs, index + 1)
+  bits.word_is_64_bits()
+  above = from_limb(limbs, index + 1)
+  bits.low_bits_of_join(above, limb_at(limbs, index), 64, offset)
+  bits.low_bits_of_join(from_limb(limbs, index + 2), limb_at(limbs, index + 1), 64, offset)
+  pow2_of_sum(offset, 64 - offset)
+  prove above * pow2(64 - offset)
+    == above % pow2(offset) * pow2(64 - offset) + (1 << 64) * (above / pow2(offset))
+}
+
+proof fn shifted_limbs_add_up(limbs: [u64], out: [u64], first: Int, offset: Int) {
+  require 0 <= offset < 64
+  require every i in 0..out.size { out[i] == shifted_limb(limbs, first + i, offset) }
+
+  claim from_limb(limbs, first) / pow2(offset)
+    == value(out) + from_limb(limbs, first + out.size) / pow2(offset) * place(out.size)
+
+  if out.size > 0 {
+    shifted_limbs_add_up(limbs, out[..out.size - 1], first, offset)
+    shifted_limb_steps(limbs, first + out.size - 1, offset)
+  }
+}
+
+pub proof fn limbs_of_shift(limbs: [u64], out: [u64], first: Int, offset: Int) {
+  spec whole = bits.shifted(value(limbs), -64 * first - offset)
+
+  require 0 <= offset < 64, whole < pow2(64 * out.size)
+  require every i in 0..out.size { out[i] == shifted_limb(limbs, first + i, offset) }
+
+  claim value(out) == whole
+
+  shifted_limbs_add_up(limbs, out, first, offset)
+  from_limb_is_shifted(limbs, first, offset)
+  place_is_power_of_two(out.size)
 }
