@@ -155,6 +155,8 @@ pub inline fn Nat.shifted(self, count: Int) -> Nat {
 }
 
 pub fn Nat.times(self, other: Nat) -> Nat {
+  claim result.value() == @value() * other.value()
+
   if other.to_u64() is some(word) { return @times_word(word) }
   Nat.from_limbs(multiplication.multiply(@limbs(), other.long))
 }

@@ -58,6 +58,20 @@ pub proof fn split(limbs: [u64], at: Int) {
   }
 }
 
+// What an edit of the limbs from `start` to `end` does to the whole number.
+pub proof fn part_changed(before: [u64], after: [u64], start: Int, end: Int) {
+  require 0 <= start <= end <= before.size, after.size == before.size
+  require after[..start] == before[..start], after[end..] == before[end..]
+
+  claim value(after) - value(before)
+    == (value(after[start..end]) - value(before[start..end])) * place(start)
+
+  split(before, end)
+  split(after, end)
+  split(before[..end], start)
+  split(after[..end], start)
+}
+
 pub proof fn width_of_limbs(limbs: [u64]) {
   require limbs.size > 0, has_no_zero_on_top(limbs)
 
