@@ -186,6 +186,9 @@ pub inline fn Nat.divided_by_word(self, divisor: u64) -> (Nat, u64) {
 pub fn Nat.divided_by(self, divisor: Nat) -> (Nat, Nat) {
   require not divisor.is_zero()
 
+  claim result.0.value() * divisor.value() + result.1.value() == @value()
+  claim result.1.value() < divisor.value()
+
   if @is_less(divisor) { return (Nat(0), self) }
   if divisor.to_u64() is some(word) {
     (quotient, remainder) = @divided_by_word(word)
@@ -195,8 +198,20 @@ pub fn Nat.divided_by(self, divisor: Nat) -> (Nat, Nat) {
   // Long division needs the divisor's top bit to be set, and a spare limb above the dividend.
   shift = (-divisor.bit_width()).floor_mod(64)
   var rest = take @shifted(shift).long
+  spec unpadded = rest
+  prove limbs.value(rest) == @value() * pow2(shift)
   rest.grow_to(@long.size + 1, 0)
-  quotient = division.divide(edit rest, divisor.shifted(shift).long)
+  proof limbs.zeros_on_top(rest, unpadded.size)
+
+  normal = divisor.shifted(shift)
+  prove limbs.value(normal.long) == divisor.value() * pow2(shift)
+  proof bits.width_of_shifted(divisor.value(), divisor.bit_width(), shift)
+  proof limbs.spare_limb_is_enough(@long, rest, normal.long, shift, divisor.bit_width() + shift)
+  quotient = division.divide(edit rest, normal.long)
+  spec remainder = @value() - limbs.value(quotient) * divisor.value()
+  prove limbs.value(rest) == remainder * pow2(shift)
+  prove 0 <= remainder < divisor.value()
+  proof index_splits(remainder, 0, pow2(shift))
   (Nat.from_limbs(quotient), Nat.from_limbs(rest).shifted(-shift))
 }
 

@@ -222,3 +222,35 @@ pub proof fn limbs_of_shift(limbs: [u64], out: [u64], first: Int, offset: Int) {
   from_limb_is_shifted(limbs, first, offset)
   place_is_power_of_two(out.size)
 }
+
+// A dividend that's shifted into one more limb has top limbs that are less than a divisor whose
+// width is a whole number of limbs.
+pub proof fn spare_limb_is_enough(
+  number: [u64],
+  rest: [u64],
+  divisor: [u64],
+  shift: Int,
+  width: Int,
+) {
+  require 0 <= shift < 64, value(rest) == value(number) * pow2(shift), rest.size > number.size
+  require divisor.size > 0, has_no_zero_on_top(divisor)
+  require bits.has_width(value(divisor), width), width % 64 == 0
+
+  claim value(rest) < value(divisor) * place(rest.size - divisor.size)
+
+  longer_is_larger(rest, divisor)
+  if divisor.size > rest.size { return }
+
+  top = divisor.size - 1
+  width_of_limbs(divisor)
+  bits.width_compares(value(divisor), width, 64 * top)
+  place_is_power_of_two(top)
+  prove width >= 64 * top + 64
+  pow2_grows(64 * top + shift, width - 1)
+  pow2_of_sum(64 * top, shift)
+  prove place(top) * pow2(shift) <= value(divisor)
+  place_of_sum(top, rest.size - divisor.size)
+  place_grows(number.size, rest.size - 1)
+  prove value(rest) < place(rest.size - 1) * pow2(shift)
+  mul_monotonic(place(top) * pow2(shift), value(divisor), place(rest.size - divisor.size))
+}
