@@ -1,0 +1,192 @@
+// Exact fractions, in which the claims say what a number is. Only proofs use them.
+
+pub spec data Fraction { top: Int, bottom: Int } where top >= 0 and bottom > 0
+
+pub spec fn whole(number: Int) -> Fraction {
+  require number >= 0
+
+  Fraction { top: number, bottom: 1 }
+}
+
+// Multiplies by base^count, for a count of either sign. A negative `power` is 1.
+pub spec fn Fraction.times_power(self, base: Int, count: Int) -> Fraction {
+  opaque
+
+  require base >= 1
+
+  Fraction { top: @top * base.power(count), bottom: @bottom * base.power(-count) }
+}
+
+// Returns -1, 0 or 1, as this is less than the other, equal to it or greater.
+pub spec fn Fraction.compare(self, other: Fraction) -> Int {
+  opaque
+
+  claim -1 <= result <= 1
+
+  difference = @top * other.bottom - other.top * @bottom
+  if difference < 0 { -1 } else if difference > 0 { 1 } else { 0 }
+}
+
+// The number significand * base^exponent.
+pub spec fn scaled(significand: Int, base: Int, exponent: Int) -> Fraction {
+  require significand >= 0, base >= 1
+
+  whole(significand).times_power(base, exponent)
+}
+
+// Compares this with significand * 2^exponent.
+pub spec fn Fraction.versus(self, significand: Int, exponent: Int) -> Int {
+  require significand >= 0
+
+  @compare(scaled(significand, 2, exponent))
+}
+
+// Whether `steps` is how many times 2^exponent goes into this, and `is_exact` says if that's all.
+pub spec fn Fraction.has_floor(self, exponent: Int, steps: Int, is_exact: Bool) -> Bool {
+  steps >= 0 and @versus(steps, exponent) == Int(not is_exact) and @versus(steps + 1, exponent) < 0
+}
+
+pub proof fn power_of_two(count: Int) {
+  claim Int(2).power(count) == pow2(count)
+
+  if count > 0 { power_of_two(count - 1) }
+}
+
+pub proof fn compare_is_mirrored(x: Fraction, y: Fraction) { claim x.compare(y) == -y.compare(x) }
+
+pub proof fn compare_chains(x: Fraction, y: Fraction, z: Fraction) {
+  claim if x.compare(y) <= 0 and y.compare(z) <= 0 {
+    x.compare(z) == min(x.compare(y), y.compare(z))
+  }
+
+  claim if x.compare(y) >= 0 and y.compare(z) >= 0 {
+    x.compare(z) == max(x.compare(y), y.compare(z))
+  }
+
+  (first, second) = (x.top * y.bottom - y.top * x.bottom, y.top * z.bottom - z.top * y.bottom)
+  across = x.top * z.bottom - z.top * x.bottom
+  prove across * y.bottom == first * z.bottom + second * x.bottom
+  keeps_sign(first, z.bottom)
+  keeps_sign(second, x.bottom)
+  keeps_sign(across, y.bottom)
+}
+
+pub proof fn keeps_sign(number: Int, factor: Int) {
+  require factor > 0
+
+  claim (number * factor > 0) == (number > 0) and (number * factor < 0) == (number < 0)
+}
+
+pub proof fn powers_keep_order(x: Fraction, y: Fraction, base: Int, count: Int) {
+  require base >= 1
+
+  claim x.times_power(base, count).compare(y.times_power(base, count)) == x.compare(y)
+
+  (a, b) = (x.times_power(base, count), y.times_power(base, count))
+  (difference, factor) =
+    (x.top * y.bottom - y.top * x.bottom, base.power(count) * base.power(-count))
+  prove a.top * b.bottom - b.top * a.bottom == difference * factor
+  keeps_sign(difference, factor)
+}
+
+// base^m * base^n is base^(m + n), whatever their signs.
+pub proof fn signed_powers_add(base: Int, m: Int, n: Int) {
+  require base >= 1
+
+  claim base.power(m) * base.power(n) * base.power(-m - n)
+    == base.power(-m) * base.power(-n) * base.power(m + n)
+
+  power_of_three(base, m, n, -m - n)
+  power_of_three(base, -m, -n, m + n)
+}
+
+proof fn power_of_three(base: Int, a: Int, b: Int, c: Int) {
+  claim base.power(a) * base.power(b) * base.power(c)
+    == base.power(max(a, 0) + max(b, 0) + max(c, 0))
+
+  power_of_sum(base, max(a, 0), max(b, 0))
+  power_of_sum(base, max(a, 0) + max(b, 0), max(c, 0))
+  prove base.power(a) == base.power(max(a, 0))
+    and base.power(b) == base.power(max(b, 0))
+    and base.power(c) == base.power(max(c, 0))
+}
+
+// Whole numbers of one unit are in the order of those numbers.
+pub proof fn same_unit(x: Fraction, m: Int, n: Int, base: Int, exponent: Int) {
+  require 0 <= m < n, base >= 1
+
+  claim x.compare(scaled(m, base, exponent)) > 0 or x.compare(scaled(n, base, exponent)) < 0
+
+  powers_keep_order(whole(m), whole(n), base, exponent)
+  prove whole(m).compare(whole(n)) < 0
+  compare_chains(x, scaled(m, base, exponent), scaled(n, base, exponent))
+}
+
+// A number can be counted in a smaller unit.
+pub proof fn smaller_unit(x: Fraction, m: Int, base: Int, exponent: Int, places: Int) {
+  require m >= 0, base >= 1, places >= 0
+
+  claim x.compare(scaled(m * base.power(places), base, exponent - places))
+    == x.compare(scaled(m, base, exponent))
+
+  (fine, coarse) =
+    (scaled(m * base.power(places), base, exponent - places), scaled(m, base, exponent))
+  signed_powers_add(base, places, exponent - places)
+  prove base.power(places) * base.power(exponent - places) * base.power(-exponent)
+    == base.power(places - exponent) * base.power(exponent)
+  prove fine.top * coarse.bottom == coarse.top * fine.bottom
+  prove fine.compare(coarse) == 0
+  compare_chains(x, fine, coarse)
+}
+
+pub proof fn finer_bits(x: Fraction, m: Int, exponent: Int, places: Int) {
+  require m >= 0, places >= 0
+
+  claim x.versus(m * pow2(places), exponent - places) == x.versus(m, exponent)
+
+  power_of_two(places)
+  smaller_unit(x, m, 2, exponent, places)
+}
+
+pub proof fn halves(x: Fraction, m: Int, exponent: Int) {
+  require m >= 0
+
+  claim x.versus(2 * m, exponent - 1) == x.versus(m, exponent)
+
+  finer_bits(x, m, exponent, 1)
+}
+
+pub proof fn versus_falls(x: Fraction, m: Int, n: Int, exponent: Int) {
+  require 0 <= m <= n
+
+  claim m == n or x.versus(m, exponent) > 0 or x.versus(n, exponent) < 0
+
+  if m < n { same_unit(x, m, n, 2, exponent) }
+}
+
+pub proof fn higher_power_is_larger(x: Fraction, low: Int, high: Int) {
+  require low <= high
+
+  claim low == high or x.versus(1, low) > 0 or x.versus(1, high) < 0
+
+  finer_bits(x, 1, high, high - low)
+  pow2_grows(1, max(high - low, 1))
+  versus_falls(x, 1, pow2(high - low), low)
+}
+
+pub proof fn versus_zero(x: Fraction, exponent: Int) {
+  claim x.versus(0, exponent) == Int(x.top > 0)
+
+  prove scaled(0, 2, exponent).top == 0
+
+  keeps_sign(x.top, scaled(0, 2, exponent).bottom)
+}
+
+// Numbers with the same unit compare as their significands do.
+pub proof fn versus_same_unit(m: Int, n: Int, exponent: Int) {
+  require m >= 0, n >= 0
+
+  claim scaled(m, 2, exponent).versus(n, exponent) == if m < n { -1 } else { Int(m > n) }
+
+  powers_keep_order(whole(m), whole(n), 2, exponent)
+}
