@@ -1,4 +1,5 @@
 // Decides which of its two neighbors a number is rounded to.
+import ./arithmetic/fraction { Fraction }
 
 pub type Sign = plus | minus
 
@@ -25,6 +26,27 @@ pub table rounds_away(rounding: Round, sign: Sign, is_odd: Bool, dropped: Droppe
   :half_down | _ | _ | :half       => false
   :half_up   | _ | _ | :half       => true
   :half_even | _ | _ | :half       => is_odd
+}
+
+// Whether a number's size is too large to round to significand * 2^exponent, and so goes to a value
+// that's farther from zero. This is what the claims mean by each mode.
+pub spec fn rounds_past(
+  size: Fraction,
+  significand: Int,
+  exponent: Int,
+  sign: Sign,
+  rounding: Round,
+) -> Bool {
+  require significand >= 0
+
+  versus_halfway = size.versus(2 * significand + 1, exponent - 1)
+  match (rounding, sign) {
+    (:down, _) | (:floor, :plus) | (:ceiling, :minus) => size.versus(significand + 1, exponent) >= 0
+    (:up, _) | (:ceiling, :plus) | (:floor, :minus) => size.versus(significand, exponent) > 0
+    (:half_down, _) => versus_halfway > 0
+    (:half_up, _) => versus_halfway >= 0
+    (:half_even, _) => versus_halfway > 0 or (versus_halfway == 0 and significand % 2 == 1)
+  }
 }
 
 // Each mode does what its name says. The exact magnitude is `kept` steps and `rest` more.

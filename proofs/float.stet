@@ -1,0 +1,179 @@
+// Why cutting a number off at its last place, and looking at what was dropped, rounds it.
+part of float
+
+// Whether `kept` is the number in units of 2^last, rounded down, and `dropped` describes the rest.
+spec fn is_cut(size: Fraction, kept: Int, last: Int, dropped: Dropped) -> Bool {
+  kept >= 0
+    and size.has_floor(last, kept, dropped == :nothing)
+    and size.versus(2 * kept + 1, last - 1) == match dropped {
+      :nothing | :below_half => -1
+      :half => 0
+      :above_half => 1
+    }
+}
+
+// What `finish` makes of a number that has been cut off.
+spec fn Rounded.is_finished(self, format: Format, kept: Int, last: Int, is_raised: Bool) -> Bool {
+  does_carry = is_raised and kept + 1 == pow2(format.precision)
+  if does_carry and last == format.highest_exponent() { return @did_overflow }
+
+  not @did_overflow
+    and @value.magnitude is :finite(significand, exponent)
+    and significand.value()
+      == (if does_carry { pow2(format.precision - 1) } else { kept + Int(is_raised) })
+    and exponent == last + Int(does_carry)
+}
+
+// A number that's at most a value doesn't round past it, and one that reaches the next step does.
+pub proof fn past_is_between(
+  size: Fraction,
+  significand: Int,
+  exponent: Int,
+  sign: Sign,
+  rounding: Round,
+) {
+  require significand >= 0
+
+  spec is_past = rules.rounds_past(size, significand, exponent, sign, rounding)
+
+  claim if size.versus(significand, exponent) <= 0 { not is_past }
+  claim if size.versus(significand + 1, exponent) >= 0 { is_past }
+
+  fraction.halves(size, significand, exponent)
+  fraction.halves(size, significand + 1, exponent)
+  fraction.versus_falls(size, 2 * significand, 2 * significand + 1, exponent - 1)
+  fraction.versus_falls(size, 2 * significand + 1, 2 * significand + 2, exponent - 1)
+}
+
+// A number that reaches a value has rounded past the one before it.
+proof fn reached_is_past(
+  format: Format,
+  size: Fraction,
+  significand: Int,
+  exponent: Int,
+  sign: Sign,
+  rounding: Round,
+) {
+  require significand > 0, size.versus(significand, exponent) >= 0
+
+  spec before = format.previous(significand, exponent)
+
+  claim rules.rounds_past(size, before.0, before.1, sign, rounding)
+
+  fraction.halves(size, significand, exponent)
+  past_is_between(size, before.0, before.1, sign, rounding)
+}
+
+proof fn finishing_rounds(
+  rounded: Rounded,
+  format: Format,
+  sign: Sign,
+  rounding: Round,
+  size: Fraction,
+  kept: Int,
+  last: Int,
+  dropped: Dropped,
+) {
+  spec is_raised = rules.rounds_away(rounding, sign, kept % 2 == 1, dropped)
+
+  require format.has_value(kept, last), is_cut(size, kept, last, dropped)
+  require rounded.is_honest(format, sign, rounding),
+    rounded.is_finished(format, kept, last, is_raised)
+  require rounded.is_inexact == (dropped != :nothing)
+  require if rounded.did_overflow { rounded.value.is_at_limit() }
+
+  claim rounded.is_rounding_of(size, format, sign, rounding)
+
+  prove rules.rounds_past(size, kept, last, sign, rounding) == is_raised
+  if not is_raised {
+    if kept > 0 { reached_is_past(format, size, kept, last, sign, rounding) }
+  } else if kept + 1 < pow2(format.precision) {
+    past_is_between(size, kept + 1, last, sign, rounding)
+  } else {
+    fraction.halves(size, pow2(format.precision - 1), last + 1)
+    past_is_between(size, pow2(format.precision - 1), last + 1, sign, rounding)
+  }
+}
+
+// A number that reaches a power of two above the format's range is past its largest value.
+pub proof fn too_large(format: Format, size: Fraction, power: Int, sign: Sign, rounding: Round) {
+  require power > format.max_exponent, size.versus(1, power) >= 0
+
+  claim format.is_overflowed_by(size, sign, rounding)
+
+  fraction.higher_power_is_larger(size, format.max_exponent + 1, power)
+  fraction.finer_bits(size, 1, format.max_exponent + 1, format.precision)
+  past_is_between(size, pow2(format.precision) - 1, format.highest_exponent(), sign, rounding)
+}
+
+pub proof fn zero_is_exact(size: Fraction, lowest: Int, sign: Sign, rounding: Round) {
+  require size.top == 0
+
+  claim size.versus(0, lowest) == 0 and not rules.rounds_past(size, 0, lowest, sign, rounding)
+
+  fraction.versus_zero(size, lowest)
+  past_is_between(size, 0, lowest, sign, rounding)
+}
+
+proof fn too_small(size: Fraction, lowest: Int) {
+  require size.top > 0, size.versus(1, lowest - 1) < 0
+
+  claim is_cut(size, 0, lowest, :below_half)
+
+  fraction.versus_zero(size, lowest)
+  fraction.higher_power_is_larger(size, lowest - 1, lowest)
+}
+
+// A number lies between the powers of two that its significand's width gives.
+proof fn top_bit(significand: Int, width: Int, exponent: Int) {
+  require significand > 0, bits.has_width(significand, width)
+
+  spec size = fraction.scaled(significand, 2, exponent)
+
+  claim size.top > 0
+    and size.versus(1, exponent + width - 1) >= 0
+    and size.versus(1, exponent + width) < 0
+
+  fraction.finer_bits(size, 1, exponent + width - 1, width - 1)
+  fraction.finer_bits(size, 1, exponent + width, width)
+  fraction.versus_same_unit(significand, pow2(width - 1), exponent)
+  fraction.versus_same_unit(significand, pow2(width), exponent)
+  fraction.versus_same_unit(significand, 0, exponent)
+  fraction.versus_zero(size, exponent)
+}
+
+// Padding a significand with zeros drops nothing.
+proof fn padding_cuts(significand: Int, exponent: Int, zeros: Int) {
+  require significand >= 0, zeros >= 0
+
+  spec (size, kept) = (fraction.scaled(significand, 2, exponent), significand * pow2(zeros))
+
+  claim is_cut(size, kept, exponent - zeros, :nothing)
+
+  fraction.versus_same_unit(significand, significand, exponent)
+  fraction.finer_bits(size, significand, exponent, zeros)
+  fraction.versus_falls(size, kept, kept + 1, exponent - zeros)
+  fraction.halves(size, kept, exponent - zeros)
+  fraction.versus_falls(size, 2 * kept, 2 * kept + 1, exponent - zeros - 1)
+}
+
+// The first of the `extra` bits that are shifted out, and whether any later one is 1, describe
+// them.
+proof fn shifting_cuts(significand: Int, exponent: Int, extra: Int) {
+  require significand >= 0, extra > 0
+
+  spec (size, half) = (fraction.scaled(significand, 2, exponent), pow2(extra - 1))
+  spec kept = significand / pow2(extra)
+  spec dropped = Dropped.of_bits(significand / half % 2 == 1, significand % half != 0)
+
+  claim is_cut(size, kept, exponent + extra, dropped)
+
+  bits.dividing_twice(significand, half, 2)
+  prove significand == kept * pow2(extra) + significand / half % 2 * half + significand % half
+  fraction.finer_bits(size, kept, exponent + extra, extra)
+  fraction.finer_bits(size, kept + 1, exponent + extra, extra)
+  fraction.finer_bits(size, 2 * kept + 1, exponent + extra - 1, extra - 1)
+  fraction.versus_same_unit(significand, kept * pow2(extra), exponent)
+  fraction.versus_same_unit(significand, (kept + 1) * pow2(extra), exponent)
+  fraction.versus_same_unit(significand, (2 * kept + 1) * half, exponent)
+}
