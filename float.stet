@@ -4,6 +4,7 @@ part proofs/float
 import ./arithmetic/bits
 import ./arithmetic/fraction
 import ./arithmetic/fraction { Fraction }
+import ./arithmetic/nat
 import ./arithmetic/nat { Nat }
 import ./rounding as rules
 import ./rounding { Dropped, Sign }
@@ -97,6 +98,11 @@ internal spec fn Format.is_overflowed_by(
   rules.rounds_past(size, pow2(@precision) - 1, @highest_exponent(), sign, rounding)
 }
 
+// Whether this is finite, and has this size.
+internal spec fn Float.is_exactly(self, size: Fraction) -> Bool {
+  @magnitude is :finite(significand, exponent) and size.versus(significand.value(), exponent) == 0
+}
+
 // Whether this is an infinity or its format's largest value.
 internal spec fn Float.is_at_limit(self) -> Bool {
   :finite(significand, exponent) = @magnitude else return true
@@ -159,6 +165,12 @@ pub fn Format.largest(self, sign: Sign) -> Float {
 
 // Returns the value significand * 2^exponent, or none if the format can't hold it exactly.
 pub fn Format.exact(self, sign: Sign, significand: Nat, exponent: Int) -> Float? {
+  claim if result is some(value) {
+    value.format == self
+      and value.sign == sign
+      and value.is_exactly(fraction.scaled(significand.value(), 2, exponent))
+  }
+
   rounded = @round(sign, significand, exponent, :down)
   if rounded.is_inexact { none } else { take rounded.value }
 }
@@ -219,6 +231,16 @@ pub fn Format.round(
 
 // Rounds this value to another format.
 pub fn Float.round_to(self, format: Format, rounding: Round = :half_even) -> Rounded {
+  claim match @magnitude {
+    :finite(significand, exponent) => result.is_rounding_of(
+      fraction.scaled(significand.value(), 2, exponent),
+      format,
+      @sign,
+      rounding,
+    )
+    :infinite => result == exactly(format.infinity(@sign))
+  }
+
   match @magnitude {
     :finite(significand, exponent) => format.round(@sign, significand, exponent, rounding)
     :infinite => exactly(format.infinity(@sign))

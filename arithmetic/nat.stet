@@ -278,3 +278,14 @@ fn with_spare_limb(number: [u64], size: Int) -> List<u64> {
   proof limbs.zeros_on_top(padded, number.size)
   padded
 }
+
+// Each number has one representation, so `==` compares values.
+pub proof fn equality_is_by_value(a: Nat, b: Nat) {
+  claim (a == b) == (a.value() == b.value())
+
+  limbs.longer_is_larger([u64.max_value()], a.long)
+  limbs.longer_is_larger([u64.max_value()], b.long)
+  limbs.longer_is_larger(a.long, b.long)
+  limbs.longer_is_larger(b.long, a.long)
+  if a.value() == b.value() { limbs.equal_values_have_equal_limbs(a.long, b.long) }
+}

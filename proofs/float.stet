@@ -177,3 +177,160 @@ proof fn shifting_cuts(significand: Int, exponent: Int, extra: Int) {
   fraction.versus_same_unit(significand, (kept + 1) * pow2(extra), exponent)
   fraction.versus_same_unit(significand, (2 * kept + 1) * half, exponent)
 }
+
+// Values are in the order of their exponents, and then of their significands.
+spec fn is_before(a: (Int, Int), b: (Int, Int)) -> Bool { a.1 < b.1 or (a.1 == b.1 and a.0 < b.0) }
+
+// A later value is at least one step larger.
+proof fn later_is_larger(format: Format, size: Fraction, a: (Int, Int), b: (Int, Int)) {
+  require format.has_value(a.0, a.1), format.has_value(b.0, b.1), is_before(a, b)
+
+  claim size.versus(a.0 + 1, a.1) >= size.versus(b.0, b.1)
+  claim size.versus(a.0, a.1) > 0 or size.versus(b.0, b.1) < 0
+
+  fine = b.0 * pow2(b.1 - a.1)
+  fraction.finer_bits(size, b.0, b.1, b.1 - a.1)
+  if a.1 < b.1 { mul_monotonic(2, pow2(b.1 - a.1), b.0) }
+  fraction.versus_falls(size, a.0 + 1, fine, a.1)
+  fraction.versus_falls(size, a.0, fine, a.1)
+}
+
+// A number that rounds past a value rounds past all those before it.
+proof fn past_all_before(
+  format: Format,
+  size: Fraction,
+  a: (Int, Int),
+  b: (Int, Int),
+  sign: Sign,
+  rounding: Round,
+) {
+  require format.has_value(a.0, a.1), format.has_value(b.0, b.1)
+
+  claim if is_before(a, b) and rules.rounds_past(size, b.0, b.1, sign, rounding) {
+    rules.rounds_past(size, a.0, a.1, sign, rounding) and size.versus(a.0, a.1) > 0
+  }
+
+  past_is_between(size, a.0, a.1, sign, rounding)
+  past_is_between(size, b.0, b.1, sign, rounding)
+  if is_before(a, b) { later_is_larger(format, size, a, b) }
+}
+
+// A number rounds past just the values that come before its result.
+proof fn past_just_those_before(
+  rounded: Rounded,
+  size: Fraction,
+  format: Format,
+  sign: Sign,
+  rounding: Round,
+  other: (Int, Int),
+) {
+  require rounded.is_rounding_of(size, format, sign, rounding), format.has_value(other.0, other.1)
+
+  spec is_past = rules.rounds_past(size, other.0, other.1, sign, rounding)
+
+  claim if rounded.did_overflow {
+    is_past
+  } else {
+    rounded.value.magnitude is :finite(significand, exponent)
+      and is_past == is_before(other, (significand.value(), exponent))
+  }
+
+  if rounded.did_overflow {
+    past_all_before(
+      format,
+      size,
+      other,
+      (pow2(format.precision) - 1, format.highest_exponent()),
+      sign,
+      rounding,
+    )
+  } else if rounded.value.magnitude is :finite(significand, exponent) {
+    own = (significand.value(), exponent)
+    prove format.has_value(own.0, own.1)
+    past_all_before(format, size, own, other, sign, rounding)
+    if own.0 > 0 {
+      past_all_before(format, size, other, format.previous(own.0, own.1), sign, rounding)
+    }
+  }
+}
+
+// `is_rounding_of` leaves no choice of a value or of its flags.
+pub proof fn one_result_is_right(
+  a: Rounded,
+  b: Rounded,
+  size: Fraction,
+  format: Format,
+  sign: Sign,
+  rounding: Round,
+) {
+  require a.is_rounding_of(size, format, sign, rounding),
+    b.is_rounding_of(size, format, sign, rounding)
+
+  claim a == b
+
+  if a.value.magnitude is :finite(m, e) and b.value.magnitude is :finite(n, f) {
+    nat.equality_is_by_value(m, n)
+  }
+
+  if a.value.magnitude is :finite(m, e) {
+    past_just_those_before(b, size, format, sign, rounding, (m.value(), e))
+  }
+
+  if b.value.magnitude is :finite(n, f) {
+    past_just_those_before(a, size, format, sign, rounding, (n.value(), f))
+  }
+}
+
+// Two values of a format that have the same sign and size are identical.
+pub proof fn one_representation(a: Float, b: Float, size: Fraction) {
+  require a.format == b.format, a.sign == b.sign, a.is_exactly(size), b.is_exactly(size)
+
+  claim a == b
+
+  if a.magnitude is :finite(m, e) and b.magnitude is :finite(n, f) {
+    (x, y) = ((m.value(), e), (n.value(), f))
+    if is_before(x, y) { later_is_larger(a.format, size, x, y) }
+    if is_before(y, x) { later_is_larger(a.format, size, y, x) }
+    nat.equality_is_by_value(m, n)
+  }
+}
+
+// In no mode does a number move past a value of its format, or away from one that it already is.
+// So each other value is on the same side of the number as it is of the result.
+pub proof fn no_value_is_skipped(
+  rounded: Rounded,
+  size: Fraction,
+  other: Float,
+  sign: Sign,
+  rounding: Round,
+) {
+  require rounded.is_rounding_of(size, other.format, sign, rounding)
+
+  claim if other.magnitude is :finite(n, f) {
+    if rounded.did_overflow {
+      size.versus(n.value(), f) > 0
+    } else {
+      rounded.value.magnitude is :finite(m, e)
+        and (rounded.value.magnitude == other.magnitude
+          or fraction.scaled(m.value(), 2, e).versus(n.value(), f) == size.versus(n.value(), f))
+    }
+  }
+
+  if other.magnitude is :finite(n, f) {
+    theirs = (n.value(), f)
+    past_just_those_before(rounded, size, other.format, sign, rounding, theirs)
+    past_is_between(size, theirs.0, f, sign, rounding)
+    if not rounded.did_overflow and rounded.value.magnitude is :finite(m, e) {
+      own = (m.value(), e)
+      landed = fraction.scaled(own.0, 2, e)
+      fraction.versus_same_unit(own.0, own.0, e)
+      nat.equality_is_by_value(m, n)
+      past_is_between(size, own.0, e, sign, rounding)
+      if is_before(theirs, own) { later_is_larger(other.format, landed, theirs, own) }
+      if is_before(own, theirs) {
+        later_is_larger(other.format, landed, own, theirs)
+        later_is_larger(other.format, size, own, theirs)
+      }
+    }
+  }
+}

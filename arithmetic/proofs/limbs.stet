@@ -27,6 +27,18 @@ proof fn top_limb_decides(a: [u64], b: [u64]) {
   claim if a[a.size - 1] < b[b.size - 1] { value(a) < value(b) }
 }
 
+pub proof fn equal_values_have_equal_limbs(a: [u64], b: [u64]) {
+  require a.size == b.size, value(a) == value(b)
+
+  claim a == b
+
+  if a.size > 0 {
+    top_limb_decides(a, b)
+    top_limb_decides(b, a)
+    equal_values_have_equal_limbs(a[..a.size - 1], b[..b.size - 1])
+  }
+}
+
 pub proof fn place_of_sum(a: Int, b: Int) {
   require a >= 0, b >= 0
 
