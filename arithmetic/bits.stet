@@ -118,3 +118,25 @@ pub proof fn low_bits_of_join(high: Int, low: Int, size: Int, count: Int) {
     low % pow2(count),
   )
 }
+
+// The step of raising to a power by squaring, which takes in one more of the count's bits.
+pub proof fn next_bit(count: Int, position: Int) {
+  require 0 <= count < 1 << 63, 0 <= position < 64
+
+  claim count / pow2(position) == 2 * (count / pow2(position + 1)) + ((count >> position) & 1)
+  claim count / pow2(position) <= count
+
+  word_shifts(u64(count), position)
+  dividing_twice(count, pow2(position), 2)
+}
+
+pub proof fn odd_does_not_divide(odd: Int, count: Int, quotient: Int) {
+  require odd > 1, odd % 2 == 1
+
+  claim quotient * odd != pow2(count)
+
+  if count > 0 {
+    odd_does_not_divide(odd, count - 1, quotient / 2)
+    prove quotient * odd == 2 * (quotient * (odd / 2)) + quotient
+  }
+}
