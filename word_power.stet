@@ -16,7 +16,7 @@ pub type WordPower { high: u64, low: u64, exponent: Int, cuts: u64 }
 spec fn WordPower.leading(self) -> Int { @high * (1 << 64) + @low }
 
 spec fn WordPower.estimate(self, odd: Int, count: Int) -> Estimate {
-  Estimate { odd, count, leading: @leading(), exponent: @exponent, cuts: @cuts }
+  Estimate { base: odd, count, leading: @leading(), exponent: @exponent, cuts: @cuts }
 }
 
 // Whether this is odd^count, to within its error.

@@ -13,21 +13,21 @@ spec fn is_within(number: Fraction, leading: Int, cuts: Int, parts: Int) -> Bool
   low < number.top and number.top * (parts - cuts) <= low * parts
 }
 
-// The power odd^count is about leading * 2^exponent.
-pub spec data Estimate { odd: Int, count: Int, leading: Int, exponent: Int, cuts: Int }
+// The power base^count is about leading * 2^exponent.
+pub spec data Estimate { base: Int, count: Int, leading: Int, exponent: Int, cuts: Int }
 
 pub spec fn Estimate.is_sound(self, parts: Int) -> Bool {
   opaque
 
-  @odd >= 1
+  @base >= 1
     and @leading >= 1
     and @cuts >= 0
-    and is_within(scaled(1, @odd, @count).times_power(2, -@exponent), @leading, @cuts, parts)
+    and is_within(scaled(1, @base, @count).times_power(2, -@exponent), @leading, @cuts, parts)
 }
 
 pub spec fn Estimate.times(self, other: Estimate) -> Estimate {
   Estimate {
-    odd: @odd,
+    base: @base,
     count: @count + other.count,
     leading: @leading * other.leading,
     exponent: @exponent + other.exponent,
@@ -104,15 +104,15 @@ proof fn product_is_within(x: Fraction, m: Int, c: Int, y: Fraction, n: Int, d: 
 }
 
 pub proof fn product_is_sound(a: Estimate, b: Estimate, parts: Int) {
-  require a.is_sound(parts), b.is_sound(parts), a.odd == b.odd, b.cuts < parts
+  require a.is_sound(parts), b.is_sound(parts), a.base == b.base, b.cuts < parts
 
   claim a.times(b).is_sound(parts)
 
-  x = scaled(1, a.odd, a.count).times_power(2, -a.exponent)
-  y = scaled(1, a.odd, b.count).times_power(2, -b.exponent)
-  z = scaled(1, a.odd, a.count + b.count).times_power(2, -a.exponent - b.exponent)
+  x = scaled(1, a.base, a.count).times_power(2, -a.exponent)
+  y = scaled(1, a.base, b.count).times_power(2, -b.exponent)
+  z = scaled(1, a.base, a.count + b.count).times_power(2, -a.exponent - b.exponent)
   product_is_within(x, a.leading, a.cuts, y, b.leading, b.cuts, parts)
-  product_of_scaled(a.odd, a.count, b.count, -a.exponent, -b.exponent)
+  product_of_scaled(a.base, a.count, b.count, -a.exponent, -b.exponent)
   equal_is_within(
     Fraction { top: x.top * y.top, bottom: x.bottom * y.bottom },
     z,
@@ -122,22 +122,22 @@ pub proof fn product_is_sound(a: Estimate, b: Estimate, parts: Int) {
   )
 }
 
-proof fn product_of_scaled(odd: Int, m: Int, n: Int, e: Int, f: Int) {
-  require odd >= 1
+proof fn product_of_scaled(base: Int, m: Int, n: Int, e: Int, f: Int) {
+  require base >= 1
 
-  spec (x, y) = (scaled(1, odd, m).times_power(2, e), scaled(1, odd, n).times_power(2, f))
-  spec z = scaled(1, odd, m + n).times_power(2, e + f)
+  spec (x, y) = (scaled(1, base, m).times_power(2, e), scaled(1, base, n).times_power(2, f))
+  spec z = scaled(1, base, m + n).times_power(2, e + f)
 
   claim x.top * y.top * z.bottom == z.top * (x.bottom * y.bottom)
 
   two = 2
-  fraction.signed_powers_add(odd, m, n)
+  fraction.signed_powers_add(base, m, n)
   fraction.signed_powers_add(2, e, f)
   prove x.top * y.top * z.bottom
-    == (odd.power(m) * odd.power(n) * odd.power(-m - n))
+    == (base.power(m) * base.power(n) * base.power(-m - n))
       * (two.power(e) * two.power(f) * two.power(-e - f))
   prove z.top * (x.bottom * y.bottom)
-    == (odd.power(-m) * odd.power(-n) * odd.power(m + n))
+    == (base.power(-m) * base.power(-n) * base.power(m + n))
       * (two.power(-e) * two.power(-f) * two.power(e + f))
 }
 
@@ -173,12 +173,12 @@ pub proof fn cut_is_sound(a: Estimate, places: Int, parts: Int) {
 
   claim a.cut(places).is_sound(parts)
 
-  x = scaled(1, a.odd, a.count).times_power(2, -a.exponent)
-  z = scaled(1, a.odd, a.count).times_power(2, -a.exponent - places)
+  x = scaled(1, a.base, a.count).times_power(2, -a.exponent)
+  z = scaled(1, a.base, a.count).times_power(2, -a.exponent - places)
   cut_is_within(x, a.leading, a.cuts, pow2(places), parts)
-  product_of_scaled(a.odd, a.count, 0, -a.exponent, -places)
+  product_of_scaled(a.base, a.count, 0, -a.exponent, -places)
   fraction.power_of_two(places)
-  y = scaled(1, a.odd, 0).times_power(2, -places)
+  y = scaled(1, a.base, 0).times_power(2, -places)
   prove y.top == 1 and y.bottom == pow2(places)
   equal_is_within(
     Fraction { top: x.top, bottom: x.bottom * pow2(places) },
@@ -189,22 +189,38 @@ pub proof fn cut_is_sound(a: Estimate, places: Int, parts: Int) {
   )
 }
 
+// Puts a zero after the leading bits.
+pub proof fn padding_is_sound(a: Estimate, parts: Int) {
+  require a.is_sound(parts)
+
+  claim Estimate { ..a, leading: 2 * a.leading, exponent: a.exponent - 1 }.is_sound(parts)
+
+  x = scaled(1, a.base, a.count).times_power(2, -a.exponent)
+  z = scaled(1, a.base, a.count).times_power(2, 1 - a.exponent)
+  product_of_scaled(a.base, a.count, 0, -a.exponent, 1)
+  y = scaled(1, a.base, 0).times_power(2, 1)
+  prove y.top == 2 and y.bottom == 1
+  doubled = Fraction { top: 2 * x.top, bottom: x.bottom }
+  prove is_within(doubled, 2 * a.leading, a.cuts, parts)
+  equal_is_within(doubled, z, 2 * a.leading, a.cuts, parts)
+}
+
 // Powers that haven't been cut, with any number of zeros after them.
-pub proof fn exact_is_sound(odd: Int, count: Int, zeros: Int, parts: Int) {
-  require odd >= 1, count >= 0 or odd == 1, zeros >= 0
+pub proof fn exact_is_sound(base: Int, count: Int, zeros: Int, parts: Int) {
+  require base >= 1, count >= 0 or base == 1, zeros >= 0
 
   claim Estimate {
-    odd,
+    base,
     count,
-    leading: odd.power(count) * pow2(zeros),
+    leading: base.power(count) * pow2(zeros),
     exponent: -zeros,
     cuts: 0,
   }.is_sound(parts)
 
   fraction.power_of_two(zeros)
-  if odd == 1 { power_of_one(-count) }
-  x = scaled(1, odd, count).times_power(2, zeros)
-  prove x.top == odd.power(count) * pow2(zeros) and x.bottom == 1
+  if base == 1 { power_of_one(-count) }
+  x = scaled(1, base, count).times_power(2, zeros)
+  prove x.top == base.power(count) * pow2(zeros) and x.bottom == 1
 }
 
 pub proof fn power_of_one(count: Int) {
@@ -213,31 +229,31 @@ pub proof fn power_of_one(count: Int) {
   if count > 0 { power_of_one(count - 1) }
 }
 
-// The leading bits of 1 / odd, from a division that left a remainder.
-pub proof fn reciprocal_is_sound(odd: Int, leading: Int, places: Int, parts: Int) {
-  require odd >= 1, places >= 0, 1 <= parts <= leading
-  require leading * odd < pow2(places) < (leading + 1) * odd
+// The leading bits of 1 / base, from a division that left a remainder.
+pub proof fn reciprocal_is_sound(base: Int, leading: Int, places: Int, parts: Int) {
+  require base >= 1, places >= 0, 1 <= parts <= leading
+  require leading * base < pow2(places) < (leading + 1) * base
 
-  claim Estimate { odd, count: -1, leading, exponent: -places, cuts: 1 }.is_sound(parts)
+  claim Estimate { base, count: -1, leading, exponent: -places, cuts: 1 }.is_sound(parts)
 
   fraction.power_of_two(places)
-  x = scaled(1, odd, -1).times_power(2, places)
-  prove x.top == pow2(places) and x.bottom == odd
-  mul_monotonic(x.top, (leading + 1) * odd, parts - 1)
-  mul_monotonic(parts, leading, odd)
+  x = scaled(1, base, -1).times_power(2, places)
+  prove x.top == pow2(places) and x.bottom == base
+  mul_monotonic(x.top, (leading + 1) * base, parts - 1)
+  mul_monotonic(parts, leading, base)
   prove is_within(x, leading, 1, parts)
 }
 
 // Compares a multiple of a power with a multiple of some leading bits.
-proof fn versus_multiple(odd: Int, count: Int, leading: Int, exponent: Int, factor: Int) {
-  require odd >= 1, leading >= 0, factor >= 1
+proof fn versus_multiple(base: Int, count: Int, leading: Int, exponent: Int, factor: Int) {
+  require base >= 1, leading >= 0, factor >= 1
 
-  spec x = scaled(1, odd, count).times_power(2, -exponent)
-  spec order = scaled(factor, odd, count).versus(factor * leading, exponent)
+  spec x = scaled(1, base, count).times_power(2, -exponent)
+  spec order = scaled(factor, base, count).versus(factor * leading, exponent)
 
   claim (order > 0) == (x.top > leading * x.bottom) and (order < 0) == (x.top < leading * x.bottom)
 
-  (a, b) = (scaled(factor, odd, count), scaled(factor * leading, 2, exponent))
+  (a, b) = (scaled(factor, base, count), scaled(factor * leading, 2, exponent))
   prove a.top * b.bottom - b.top * a.bottom == (x.top - leading * x.bottom) * factor
   fraction.keeps_sign(x.top - leading * x.bottom, factor)
 }
@@ -247,11 +263,16 @@ pub proof fn error_is_bounded(a: Estimate, parts: Int, error: Int, factor: Int) 
   require a.is_sound(parts), a.leading < 2 * parts, 2 * a.cuts < parts, factor >= 1
   require error >= 4 * a.cuts, (error == 0) == (a.cuts == 0)
 
-  claim is_bracketed(scaled(factor, a.odd, a.count), factor * a.leading, factor * error, a.exponent)
+  claim is_bracketed(
+    scaled(factor, a.base, a.count),
+    factor * a.leading,
+    factor * error,
+    a.exponent,
+  )
 
-  x = scaled(1, a.odd, a.count).times_power(2, -a.exponent)
-  versus_multiple(a.odd, a.count, a.leading, a.exponent, factor)
-  versus_multiple(a.odd, a.count, a.leading + error, a.exponent, factor)
+  x = scaled(1, a.base, a.count).times_power(2, -a.exponent)
+  versus_multiple(a.base, a.count, a.leading, a.exponent, factor)
+  versus_multiple(a.base, a.count, a.leading + error, a.exponent, factor)
   fraction.keeps_sign(error, factor)
   if a.cuts > 0 {
     left = parts - a.cuts
@@ -261,6 +282,23 @@ pub proof fn error_is_bounded(a: Estimate, parts: Int, error: Int, factor: Int) 
     prove x.top * left < (a.leading + error) * x.bottom * left
     fraction.keeps_sign((a.leading + error) * x.bottom - x.top, left)
   }
+}
+
+// With fewer cuts than half of the parts, a power is at most twice its estimate.
+pub proof fn at_most_double(a: Estimate, parts: Int) {
+  require a.is_sound(parts), 2 * a.cuts < parts
+
+  spec power = scaled(1, a.base, a.count)
+
+  claim a.leading >= 1
+    and power.versus(a.leading, a.exponent) >= 0
+    and power.versus(2 * a.leading, a.exponent) <= 0
+
+  x = power.times_power(2, -a.exponent)
+  versus_multiple(a.base, a.count, a.leading, a.exponent, 1)
+  versus_multiple(a.base, a.count, 2 * a.leading, a.exponent, 1)
+  mul_monotonic(parts, 2 * (parts - a.cuts), x.top)
+  fraction.keeps_sign(2 * a.leading * x.bottom - x.top, parts)
 }
 
 // If both ends of a bracket have the same whole part, the number has that too.

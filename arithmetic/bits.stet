@@ -50,6 +50,18 @@ pub proof fn trailing_zeros_divide(word: u64, count: Int) {
   }
 }
 
+pub proof fn odd_part_of_word(word: u64) {
+  require word != 0
+
+  spec twos = word.trailing_zeros()
+
+  claim twos < 64 and (word >> twos) % 2 == 1 and word == (word >> twos) * pow2(twos)
+
+  prove twos < 64 and ((word >> twos) & 1) == 1
+  word_shifts(word, twos)
+  trailing_zeros_divide(word, twos)
+}
+
 // Bits that are put below a number add to its width.
 pub proof fn width_of_join(high: Int, width: Int, low: Int, count: Int) {
   require high > 0, has_width(high, width), count >= 0, 0 <= low < pow2(count)

@@ -24,7 +24,9 @@ proof fn quotient_is_reciprocal(odd: Int, zeros: Int, leading: Int, remainder: I
   require odd > 1, odd % 2 == 1, 0 <= zeros < 64, leading >= 1 << 127
   require 0 <= remainder < odd * pow2(zeros), leading * (odd * pow2(zeros)) + remainder == 1 << 191
 
-  claim Estimate { odd, count: -1, leading, exponent: zeros - 191, cuts: 1 }.is_sound(1 << 127)
+  claim Estimate { base: odd, count: -1, leading, exponent: zeros - 191, cuts: 1 }.is_sound(
+    1 << 127
+  )
 
   places = 191 - zeros
   pow2_is_shift(191)
