@@ -190,3 +190,43 @@ pub proof fn versus_same_unit(m: Int, n: Int, exponent: Int) {
 
   powers_keep_order(whole(m), whole(n), 2, exponent)
 }
+
+pub proof fn signed_shifts_add(m: Int, n: Int) {
+  claim pow2(m) * pow2(n) * pow2(-m - n) == pow2(-m) * pow2(-n) * pow2(m + n)
+
+  signed_powers_add(2, m, n)
+  prove every count in [m, n, m + n] {
+    Int(2).power(count) == pow2(count) and Int(2).power(-count) == pow2(-count)
+  } by {
+    power_of_two(count)
+    power_of_two(-count)
+  }
+}
+
+pub proof fn powers_add(x: Fraction, base: Int, m: Int, n: Int) {
+  require base >= 1
+
+  spec (twice, once) = (x.times_power(base, m).times_power(base, n), x.times_power(base, m + n))
+
+  claim twice.compare(once) == 0
+
+  signed_powers_add(base, m, n)
+  multiply_both_sides(
+    base.power(m) * base.power(n) * base.power(-m - n),
+    base.power(-m) * base.power(-n) * base.power(m + n),
+    x.top * x.bottom,
+  )
+  prove twice.top * once.bottom == once.top * twice.bottom
+}
+
+// A power of two can move to the other side of a comparison.
+pub proof fn versus_doubled(x: Fraction, twos: Int, m: Int, exponent: Int) {
+  require m >= 0
+
+  claim x.times_power(2, twos).versus(m, exponent) == x.versus(m, exponent - twos)
+
+  y = scaled(m, 2, exponent - twos)
+  powers_keep_order(x, y, 2, twos)
+  powers_add(whole(m), 2, exponent - twos, twos)
+  compare_chains(x.times_power(2, twos), y.times_power(2, twos), scaled(m, 2, exponent))
+}
