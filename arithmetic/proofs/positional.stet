@@ -1,0 +1,64 @@
+// Facts about the number that some digits stand for.
+part of positional
+
+pub proof fn split_digits(digits: [Int], radix: Int, at: Int) {
+  require 0 <= at <= digits.size
+
+  claim number_of(digits, radix)
+    == number_of(digits[..at], radix) * radix.power(digits.size - at)
+      + number_of(digits[at..], radix)
+
+  last = digits.size - 1
+  if at <= last {
+    split_digits(digits[..last], radix, at)
+    prove number_of(digits[at..], radix)
+      == number_of(digits[at..last], radix) * radix + digits[last]
+  }
+}
+
+pub proof fn digits_are_bounded(digits: [Int], radix: Int) {
+  require radix >= 1, are_digits(digits, radix)
+
+  claim 0 <= number_of(digits, radix) < radix.power(digits.size)
+  claim (number_of(digits, radix) == 0) == (every i in 0..digits.size { digits[i] == 0 })
+  claim if digits.size > 0 and digits[0] != 0 {
+    number_of(digits, radix) >= radix.power(digits.size - 1)
+  }
+
+  if digits.size > 0 {
+    front = digits[..digits.size - 1]
+    digits_are_bounded(front, radix)
+    mul_monotonic(number_of(front, radix) + 1, radix.power(front.size), radix)
+    fraction.keeps_sign(number_of(front, radix), radix)
+    if front.size > 0 and digits[0] != 0 {
+      mul_monotonic(radix.power(front.size - 1), number_of(front, radix), radix)
+    }
+  }
+}
+
+pub proof fn zeros_in_front(digits: [Int], radix: Int, count: Int) {
+  require 0 <= count <= digits.size, radix >= 1, every i in 0..count { digits[i] == 0 }
+
+  claim number_of(digits[count..], radix) == number_of(digits, radix)
+
+  split_digits(digits, radix, count)
+  digits_are_bounded(digits[..count], radix)
+}
+
+// Each digit holds at least one bit less than the radix's width.
+proof fn digits_have_room(number: Int, width: Int, radix: u64, size: Int) {
+  require radix >= 2,
+    bits.has_width(number, width),
+    size >= 0,
+    size * (radix.bit_width() - 1) >= width
+
+  claim number < Int(radix).power(size)
+
+  each_holds = radix.bit_width() - 1
+  bits.width_of_word(radix)
+  power_grows_with_base(pow2(each_holds), radix, size)
+  fraction.power_of_two(each_holds)
+  fraction.power_of_two(each_holds * size)
+  power_of_power(2, each_holds, size)
+  pow2_grows(width, each_holds * size)
+}
