@@ -30,6 +30,9 @@ type Cursor { text: [u8], at: Size } where at <= text.size
 pub fn parse(text: [u8], radix: Radix) -> Literal fails InvalidLiteral {
   claim terminates
   claim if fails InvalidLiteral { position, .. } { 0 <= position <= text.size }
+  claim if succeeds and result is :finite(number) {
+    number.twos == 0 or number.digits.base.odd_part == 1
+  }
 
   var cursor = Cursor { text, at: 0 }
   sign = cursor.sign()
@@ -81,6 +84,8 @@ fn Cursor.sign(edit self) -> Sign {
 
 // Adds a run of digits, which may be empty, and returns how many there were.
 fn Cursor.digits(edit self, edit digits: Digits) -> Size {
+  claim digits.base == old digits.base
+
   radix = digits.base.radix
   var count: Size = 0
   if radix <= syntax.largest_lettered_radix {

@@ -62,8 +62,19 @@ pub fn print(value: Float, radix: Radix = 10) -> Text {
 // Rounds a numeral's exact value to the format.
 pub fn read_numeral(numeral: Numeral, format: Format, rounding: Round = :half_even) -> Rounded {
   claim result.is_honest(format, numeral.sign, rounding)
+  claim result.is_rounding_of(numeral.size(), format, numeral.sign, rounding)
 
-  reading.round(numerals.to_exact(numeral), format, rounding)
+  number = numerals.to_exact(numeral)
+  rounded = reading.round(number, format, rounding)
+  proof float.alike_round_alike(
+    rounded,
+    numeral.size(),
+    number.size(),
+    format,
+    numeral.sign,
+    rounding,
+  )
+  rounded
 }
 
 // Returns the fewest digits that read back as the value, to nearest with ties to even, or none for

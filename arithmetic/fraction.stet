@@ -183,12 +183,13 @@ pub proof fn versus_zero(x: Fraction, exponent: Int) {
 }
 
 // Numbers with the same unit compare as their significands do.
-pub proof fn versus_same_unit(m: Int, n: Int, exponent: Int) {
-  require m >= 0, n >= 0
+pub proof fn compare_same_unit(m: Int, n: Int, base: Int, exponent: Int) {
+  require m >= 0, n >= 0, base >= 1
 
-  claim scaled(m, 2, exponent).versus(n, exponent) == if m < n { -1 } else { Int(m > n) }
+  claim scaled(m, base, exponent).compare(scaled(n, base, exponent))
+    == if m < n { -1 } else { Int(m > n) }
 
-  powers_keep_order(whole(m), whole(n), 2, exponent)
+  powers_keep_order(whole(m), whole(n), base, exponent)
 }
 
 pub proof fn signed_shifts_add(m: Int, n: Int) {

@@ -136,9 +136,9 @@ proof fn top_bit(significand: Int, width: Int, exponent: Int) {
 
   fraction.finer_bits(size, 1, exponent + width - 1, width - 1)
   fraction.finer_bits(size, 1, exponent + width, width)
-  fraction.versus_same_unit(significand, pow2(width - 1), exponent)
-  fraction.versus_same_unit(significand, pow2(width), exponent)
-  fraction.versus_same_unit(significand, 0, exponent)
+  fraction.compare_same_unit(significand, pow2(width - 1), 2, exponent)
+  fraction.compare_same_unit(significand, pow2(width), 2, exponent)
+  fraction.compare_same_unit(significand, 0, 2, exponent)
   fraction.versus_zero(size, exponent)
 }
 
@@ -150,7 +150,7 @@ proof fn padding_cuts(significand: Int, exponent: Int, zeros: Int) {
 
   claim is_cut(size, kept, exponent - zeros, :nothing)
 
-  fraction.versus_same_unit(significand, significand, exponent)
+  fraction.compare_same_unit(significand, significand, 2, exponent)
   fraction.finer_bits(size, significand, exponent, zeros)
   fraction.versus_falls(size, kept, kept + 1, exponent - zeros)
   fraction.halves(size, kept, exponent - zeros)
@@ -173,9 +173,9 @@ proof fn shifting_cuts(significand: Int, exponent: Int, extra: Int) {
   fraction.finer_bits(size, kept, exponent + extra, extra)
   fraction.finer_bits(size, kept + 1, exponent + extra, extra)
   fraction.finer_bits(size, 2 * kept + 1, exponent + extra - 1, extra - 1)
-  fraction.versus_same_unit(significand, kept * pow2(extra), exponent)
-  fraction.versus_same_unit(significand, (kept + 1) * pow2(extra), exponent)
-  fraction.versus_same_unit(significand, (2 * kept + 1) * half, exponent)
+  fraction.compare_same_unit(significand, kept * pow2(extra), 2, exponent)
+  fraction.compare_same_unit(significand, (kept + 1) * pow2(extra), 2, exponent)
+  fraction.compare_same_unit(significand, (2 * kept + 1) * half, 2, exponent)
 }
 
 // Values are in the order of their exponents, and then of their significands.
@@ -323,7 +323,7 @@ pub proof fn no_value_is_skipped(
     if not rounded.did_overflow and rounded.value.magnitude is :finite(m, e) {
       own = (m.value(), e)
       landed = fraction.scaled(own.0, 2, e)
-      fraction.versus_same_unit(own.0, own.0, e)
+      fraction.compare_same_unit(own.0, own.0, 2, e)
       nat.equality_is_by_value(m, n)
       past_is_between(size, own.0, e, sign, rounding)
       if is_before(theirs, own) { later_is_larger(other.format, landed, theirs, own) }
@@ -331,6 +331,172 @@ pub proof fn no_value_is_skipped(
         later_is_larger(other.format, landed, own, theirs)
         later_is_larger(other.format, size, own, theirs)
       }
+    }
+  }
+}
+
+// Whether two numbers are on the same side of each value of the format, and of each halfway point.
+pub spec fn are_alike(format: Format, x: Fraction, y: Fraction) -> Bool {
+  every m in 0..pow2(format.precision + 1) {
+    every e in format.lowest_exponent() - 1..format.highest_exponent() + 1 {
+      x.versus(m, e) == y.versus(m, e)
+    }
+  }
+}
+
+proof fn alike_round_past_alike(
+  format: Format,
+  x: Fraction,
+  y: Fraction,
+  m: Int,
+  e: Int,
+  sign: Sign,
+  rounding: Round,
+) {
+  require are_alike(format, x, y), format.has_value(m, e)
+
+  claim rules.rounds_past(x, m, e, sign, rounding) == rules.rounds_past(y, m, e, sign, rounding)
+  claim x.versus(m, e) == y.versus(m, e)
+
+  prove x.versus(m + 1, e) == y.versus(m + 1, e)
+    and x.versus(2 * m + 1, e - 1) == y.versus(2 * m + 1, e - 1)
+}
+
+pub proof fn alike_round_alike(
+  rounded: Rounded,
+  x: Fraction,
+  y: Fraction,
+  format: Format,
+  sign: Sign,
+  rounding: Round,
+) {
+  require are_alike(format, x, y), rounded.is_rounding_of(y, format, sign, rounding)
+
+  claim rounded.is_rounding_of(x, format, sign, rounding)
+
+  alike_round_past_alike(
+    format,
+    x,
+    y,
+    pow2(format.precision) - 1,
+    format.highest_exponent(),
+    sign,
+    rounding,
+  )
+  if rounded.value.magnitude is :finite(significand, exponent) {
+    alike_round_past_alike(format, x, y, significand.value(), exponent, sign, rounding)
+    before = format.previous(significand.value(), exponent)
+    if significand.value() > 0 {
+      alike_round_past_alike(format, x, y, before.0, before.1, sign, rounding)
+    }
+  }
+}
+
+// A floor with more bits than the precision decides how a number compares with m * 2^e.
+proof fn floor_decides(
+  x: Fraction,
+  precision: Int,
+  last: Int,
+  steps: Int,
+  is_exact: Bool,
+  m: Int,
+  e: Int,
+) {
+  require x.has_floor(last, steps, is_exact),
+    precision >= 0,
+    steps >= pow2(precision),
+    0 <= m < pow2(precision + 1)
+
+  spec theirs = m * pow2(e - last)
+
+  claim x.versus(m, e)
+    == if e < last or theirs < steps { 1 } else if theirs > steps { -1 } else { Int(not is_exact) }
+
+  if e >= last {
+    fraction.finer_bits(x, m, e, e - last)
+    if theirs <= steps {
+      fraction.versus_falls(x, theirs, steps, last)
+    } else {
+      fraction.versus_falls(x, steps + 1, theirs, last)
+    }
+  } else {
+    fraction.finer_bits(x, steps, last, last - e)
+    mul_monotonic(2, pow2(last - e), steps)
+    fraction.versus_falls(x, m, steps * pow2(last - e), e)
+  }
+}
+
+// Past such a floor, one more bit can stand for all that follows.
+pub proof fn one_bit_stands_for_the_rest(
+  format: Format,
+  x: Fraction,
+  last: Int,
+  steps: Int,
+  is_exact: Bool,
+) {
+  require x.has_floor(last, steps, is_exact), x.versus(1, last + format.precision) >= 0
+
+  spec significand = 2 * steps + Int(not is_exact)
+  spec y = fraction.scaled(significand, 2, last - 1)
+
+  claim are_alike(format, x, y)
+
+  fraction.finer_bits(x, 1, last + format.precision, format.precision)
+  if steps < pow2(format.precision) {
+    fraction.versus_falls(x, steps + 1, pow2(format.precision), last)
+  }
+
+  fraction.halves(y, steps, last)
+  fraction.halves(y, steps + 1, last)
+  fraction.compare_same_unit(significand, 2 * steps, 2, last - 1)
+  fraction.compare_same_unit(significand, 2 * steps + 2, 2, last - 1)
+  prove every m in 0..pow2(format.precision + 1) {
+    every e in format.lowest_exponent() - 1..format.highest_exponent() + 1 {
+      x.versus(m, e) == y.versus(m, e)
+    }
+  } by {
+    floor_decides(x, format.precision, last, steps, is_exact, m, e)
+    floor_decides(y, format.precision, last, steps, is_exact, m, e)
+  }
+}
+
+// Whether a number is so far above or below the format's values that only its side matters.
+pub spec fn is_far_out(format: Format, x: Fraction, is_above: Bool) -> Bool {
+  if is_above {
+    x.versus(1, format.max_exponent + 2) >= 0
+  } else {
+    x.top > 0 and x.versus(1, format.lowest_exponent() - 1) < 0
+  }
+}
+
+proof fn far_out_decides(format: Format, x: Fraction, is_above: Bool, m: Int, e: Int) {
+  require is_far_out(format, x, is_above), 0 <= m < pow2(format.precision + 1)
+  require format.lowest_exponent() - 1 <= e <= format.highest_exponent()
+
+  claim x.versus(m, e) == if is_above or m == 0 { 1 } else { -1 }
+
+  if is_above {
+    fraction.higher_power_is_larger(x, e + format.precision + 1, format.max_exponent + 2)
+    fraction.finer_bits(x, 1, e + format.precision + 1, format.precision + 1)
+    fraction.versus_falls(x, m, pow2(format.precision + 1), e)
+  } else {
+    fraction.versus_zero(x, e)
+    fraction.higher_power_is_larger(x, format.lowest_exponent() - 1, e)
+    if m > 0 { fraction.versus_falls(x, 1, m, e) }
+  }
+}
+
+pub proof fn far_out_are_alike(format: Format, x: Fraction, y: Fraction, is_above: Bool) {
+  require is_far_out(format, x, is_above), is_far_out(format, y, is_above)
+
+  claim are_alike(format, x, y) by {
+    prove every m in 0..pow2(format.precision + 1) {
+      every e in format.lowest_exponent() - 1..format.highest_exponent() + 1 {
+        x.versus(m, e) == y.versus(m, e)
+      }
+    } by {
+      far_out_decides(format, x, is_above, m, e)
+      far_out_decides(format, y, is_above, m, e)
     }
   }
 }
