@@ -80,6 +80,20 @@ pub fn read_numeral(numeral: Numeral, format: Format, rounding: Round = :half_ev
 // Returns the fewest digits that read back as the value, to nearest with ties to even, or none for
 // an infinity. If several numerals are that short, it's the one that's nearest to the value.
 pub fn shortest_numeral(value: Float, radix: Radix = 10) -> Numeral? {
+  claim match value.magnitude {
+    :finite(significand, exponent) => result is some(numeral)
+      and numeral.sign == value.sign
+      and numeral.radix == radix
+      and value.format.rounds_to(
+        numeral.size(),
+        significand.value(),
+        exponent,
+        value.sign,
+        :half_even,
+      )
+    :infinite => result is none
+  }
+
   :finite(significand, exponent) = value.magnitude else return none
   var found = shortest.find(value.format, significand, exponent, base.Base(radix))
   Numeral { sign: value.sign, radix, digits: take found.digits, exponent: found.exponent }

@@ -3,10 +3,18 @@
 // The numbers that round to a value form an interval around it. That's measured in a power of the
 // radix that's small enough for it to hold a whole number, and the unit then grows for as long as
 // it still holds one.
+part proofs/shortest
+
+import ./arithmetic/fraction
+import ./arithmetic/fraction { Fraction, scaled }
+import ./arithmetic/nat
 import ./arithmetic/nat { Nat }
 import ./arithmetic/positional
+import ./arithmetic/positional { are_digits, number_of }
 import ./base { Base }
+import ./float
 import ./float { Format }
+import ./scale as scales
 import ./scale { Floor, Scale }
 
 // The number digits * radix^exponent. The last digit isn't zero, unless the number is.
@@ -19,46 +27,118 @@ type Candidates { low: Nat, high: Nat, doubled: Floor, exponent: Int }
 // The significand and the exponent are those of a value of the format. If several numbers have the
 // fewest digits, this returns the one that's nearest to the value.
 pub fn find(format: Format, significand: Nat, exponent: Int, base: Base) -> Shortest {
-  if significand.is_zero() { return Shortest { digits: [0], exponent: 0 } }
+  proved require format.has_value(significand.value(), exponent)
 
+  claim are_digits(result.digits, base.radix) and number_of(result.digits, base.radix) >= 0
+  claim format.rounds_to(
+    scaled(number_of(result.digits, base.radix), base.radix, result.exponent),
+    significand.value(),
+    exponent,
+    :plus,
+    :half_even,
+  )
+
+  if significand.is_zero() {
+    proof float.zero_is_exact(scaled(0, base.radix, 0), exponent, :plus, :half_even)
+    return Shortest { digits: [0], exponent: 0 }
+  }
+
+  spec interval = Interval { format, significand: significand.value(), exponent, radix: base.radix }
   var candidates = Candidates(format, significand, exponent, base)
-  while candidates.coarser(u64(base.radix)) is some(fewer) { candidates = fewer }
+  while candidates.coarser(u64(base.radix)) is some(fewer) {
+    invariant candidates.are_for(interval)
 
-  var digits = digits_of(candidates.nearest(), base), last_place = candidates.exponent
+    proof coarser_are_candidates(candidates, fewer, interval)
+    candidates = fewer
+  }
+
+  proof neighbors_are_close(candidates, interval)
+  nearest = candidates.nearest()
+  var digits = digits_of(nearest, base), last_place = candidates.exponent
   while digits.last() == 0 {
+    invariant are_digits(digits, base.radix) and last_place >= candidates.exponent
+    invariant number_of(digits, base.radix) * base.radix.power(last_place - candidates.exponent)
+      == nearest.value()
+
     _ = digits.pop()
     last_place += 1
+  }
+
+  proof {
+    positional.digits_are_bounded(digits, base.radix)
+    candidates_decide(
+      candidates,
+      interval,
+      number_of(digits, base.radix),
+      last_place - candidates.exponent,
+    )
+    ends_decide(interval, number_of(digits, base.radix), last_place)
   }
 
   Shortest { digits, exponent: last_place }
 }
 
 fn Candidates.new(format: Format, significand: Nat, exponent: Int, base: Base) -> Candidates {
+  proved require significand.value() > 0, format.has_value(significand.value(), exponent)
+
+  spec interval = Interval { format, significand: significand.value(), exponent, radix: base.radix }
+
+  claim result.are_for(interval)
+
   // Just below a power of two the values are twice as dense, unless they're subnormal.
   is_lopsided =
     exponent > format.lowest_exponent() and not significand.has_bits_below(format.precision - 1)
+  prove is_lopsided == interval.is_lopsided() by {
+    if exponent > format.lowest_exponent() {
+      division_is_unique(
+        significand.value(),
+        pow2(format.precision - 1),
+        1,
+        significand.value() - pow2(format.precision - 1),
+      )
+    }
+  }
 
   // The unit is less than the interval's width. The ends are given in quarters of the last place.
   unit = base.digits_in(exponent - Int(is_lopsided))
   var scale = Scale(base, -unit, exponent - 2, significand.bit_width() + base.radix.bit_width() + 2)
   quarters = significand.shifted(2)
-  bottom = scale.apply(quarters.minus(Nat(if is_lopsided { 1 } else { 2 })))
-  top = scale.apply(quarters.plus(Nat(2)))
+  bottom_quarters = quarters.minus(Nat(if is_lopsided { 1 } else { 2 }))
+  bottom = scale.apply(bottom_quarters)
+  proof scale_measures(interval, scale, base, unit, bottom_quarters, bottom)
+  top_quarters = quarters.plus(Nat(2))
+  top = scale.apply(top_quarters)
+  proof scale_measures(interval, scale, base, unit, top_quarters, top)
+  doubled_quarters = significand.shifted(3)
+  doubled = scale.apply(doubled_quarters)
+  proof scale_measures(interval, scale, base, unit, doubled_quarters, doubled)
 
   // The ends are ties, which go to an even significand. A power of two always wins the tie below
   // it, even at a precision of one bit, where its significand is odd.
   has_top = not significand.is_odd()
   has_bottom = has_top or is_lopsided
+  proof first_candidates(
+    interval,
+    unit,
+    bottom,
+    top,
+    bottom.whole.value() + Int(not (bottom.is_exact and has_bottom)),
+    top.whole.value() - Int(top.is_exact and not has_top),
+  )
   Candidates {
     low: if bottom.is_exact and has_bottom { bottom.whole } else { bottom.whole.plus(Nat(1)) },
     high: if top.is_exact and not has_top { top.whole.minus(Nat(1)) } else { top.whole },
-    doubled: scale.apply(significand.shifted(3)),
+    doubled,
     exponent: unit,
   }
 }
 
 // Returns the candidates that need one digit less, or none if there's nothing to gain.
 fn Candidates.coarser(self, radix: u64) -> Candidates? {
+  proved require radix >= 2
+
+  claim if result is some(fewer) { fewer.are_coarser_than(self, radix) }
+
   if @low == @high { return none }
 
   // Once the value has a single digit, a larger unit could only take the answer farther from it.
@@ -67,6 +147,7 @@ fn Candidates.coarser(self, radix: u64) -> Candidates? {
 
   too_low = @low.minus(Nat(1)).divided_by_word(radix).0
   high = @high.divided_by_word(radix).0
+  proof nat.equality_is_by_value(too_low, high)
   if too_low == high { return none }
 
   Candidates {
@@ -79,6 +160,8 @@ fn Candidates.coarser(self, radix: u64) -> Candidates? {
 
 // Of two candidates that are equally near, this takes the even one.
 fn Candidates.nearest(self) -> Nat {
+  claim @low.value() <= result.value() <= max(@low.value(), (@doubled.whole.value() + 1) / 2)
+
   below = @doubled.whole.shifted(-1)
   is_nearer_above = @doubled.whole.is_odd() and (not @doubled.is_exact or below.is_odd())
   nearest = if is_nearer_above { below.plus(Nat(1)) } else { below }
@@ -89,24 +172,52 @@ fn Candidates.nearest(self) -> Nat {
 }
 
 fn digits_of(number: Nat, base: Base) -> List<Int> {
+  claim number_of(result, base.radix) == number.value()
+  claim are_digits(result, base.radix) and result.first() != 0
+
   if number.to_u64() is some(word) and word < base.chunk_scale { return unpack([word], base) }
   unpack(positional.to_digits(number, base.chunk_scale), base)
 }
 
-// The result has no zeros in front.
 fn unpack(chunks: [u64], base: Base) -> List<Int> {
+  proved require are_digits(chunks, base.chunk_scale)
+
+  claim number_of(result, base.radix) == number_of(chunks, base.chunk_scale)
+  claim are_digits(result, base.radix) and result.first() != 0
+
   radix = u64(base.radix)
   var digits = List.filled(chunks.size * base.chunk_size, 0)
   for index, chunk in chunks {
+    invariant digits.size == chunks.size * base.chunk_size and are_digits(digits, radix)
+    invariant 0 <= index * base.chunk_size <= digits.size
+    invariant number_of(digits[..index * base.chunk_size], radix)
+      == number_of(chunks[..index], base.chunk_scale)
+
+    spec (start, end, before) = (index * base.chunk_size, (index + 1) * base.chunk_size, digits)
+    proof mul_monotonic(index + 1, chunks.size, base.chunk_size)
     var rest = chunk
     for at in reverse index * base.chunk_size..(index + 1) * base.chunk_size {
+      invariant digits.size == before.size
+        and digits[..start] == before[..start]
+        and are_digits(digits, radix)
+      invariant rest * base.radix.power(end - at) + number_of(digits[at..end], radix) == chunk
+      invariant rest < base.radix.power(at - start)
+
+      spec done = digits[at + 1..end]
+
       // Dividing by a constant is several times as fast.
       quotient = if radix == 10 { rest / 10 } else { rest / radix }
       digits[at] = Int(rest - quotient * radix)
+      proof positional.digit_in_front(digits[at..end], radix, quotient, at - start)
+      prove digits[at..end][1..] == done
       rest = quotient
     }
+
+    proof positional.split_digits(digits[..end], radix, start)
   }
 
-  digits.remove_range(0, digits.find_where(digit => digit != 0) else digits.size)
+  zeros = digits.find_where(digit => digit != 0) else digits.size
+  proof positional.zeros_in_front(digits, radix, zeros)
+  digits.remove_range(0, zeros)
   digits
 }

@@ -109,15 +109,8 @@ fn split(edit digits: [u64], take number: Nat, radix: u64, powers: [Nat]) {
 
       spec (done, before) = (digits[i + 1..], rest.value())
       (rest, digits[i]) = rest.divided_by_word(radix)
-      proof split_digits(digits[i..], radix, 1)
-      proof fraction.keeps_sign(Int(radix).power(i) - rest.value(), radix)
-      prove number_of(digits[i..], radix)
-        == digits[i] * Int(radix).power(done.size) + number_of(done, radix)
-      proof multiply_both_sides(
-        rest.value() * radix + digits[i],
-        before,
-        Int(radix).power(done.size),
-      )
+      proof digit_in_front(digits[i..], radix, rest.value(), i)
+      prove digits[i..][1..] == done and rest.value() * radix + digits[i] == before
     }
 
     return

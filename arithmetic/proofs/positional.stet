@@ -45,6 +45,21 @@ pub proof fn zeros_in_front(digits: [Int], radix: Int, count: Int) {
   digits_are_bounded(digits[..count], radix)
 }
 
+// The step of a loop that takes a number's digits from the end, and has `room` places left.
+pub proof fn digit_in_front(digits: [Int], radix: Int, quotient: Int, room: Int) {
+  require digits.size > 0, digits[0] >= 0, radix >= 1, room >= 0
+
+  spec before = quotient * radix + digits[0]
+
+  claim quotient * radix.power(digits.size) + number_of(digits, radix)
+    == before * radix.power(digits.size - 1) + number_of(digits[1..], radix)
+  claim if before < radix.power(room + 1) { quotient < radix.power(room) }
+
+  split_digits(digits, radix, 1)
+  prove number_of(digits[..1], radix) == digits[0]
+  fraction.keeps_sign(radix.power(room) - quotient, radix)
+}
+
 // Each digit holds at least one bit less than the radix's width.
 proof fn digits_have_room(number: Int, width: Int, radix: u64, size: Int) {
   require radix >= 2,
