@@ -2,6 +2,7 @@
 
 pub module
 
+import ./arithmetic/fraction
 import ./arithmetic/nat
 import ./base
 import ./float
@@ -92,6 +93,21 @@ pub fn shortest_numeral(value: Float, radix: Radix = 10) -> Numeral? {
         :half_even,
       )
     :infinite => result is none
+  }
+
+  claim every rival: shortest.Rival {
+    if value.magnitude is :finite(significand, exponent)
+        and result is some(numeral)
+        and numeral.digits.size > 1
+        and rival.number < radix.power(numeral.digits.size - 1) {
+      not value.format.rounds_to(
+        fraction.scaled(rival.number, radix, rival.exponent),
+        significand.value(),
+        exponent,
+        value.sign,
+        :half_even,
+      )
+    }
   }
 
   :finite(significand, exponent) = value.magnitude else return none

@@ -20,6 +20,9 @@ import ./scale { Floor, Scale }
 // The number digits * radix^exponent. The last digit isn't zero, unless the number is.
 pub data Shortest { digits: List<Int>, exponent: Int }
 
+// Any other number * radix^exponent, which a claim compares with the shortest.
+pub spec data Rival { number: Int, exponent: Int } where number >= 0
+
 // In units of radix^exponent, the whole numbers from `low` to `high` are those that read back as
 // the value. `doubled` is twice the value, so its last bit says which whole number is nearest.
 type Candidates { low: Nat, high: Nat, doubled: Floor, exponent: Int }
@@ -37,6 +40,19 @@ pub fn find(format: Format, significand: Nat, exponent: Int, base: Base) -> Shor
     :plus,
     :half_even,
   )
+
+  claim result.digits.size >= 1
+  claim every rival: Rival {
+    if result.digits.size > 1 and rival.number < base.radix.power(result.digits.size - 1) {
+      not format.rounds_to(
+        scaled(rival.number, base.radix, rival.exponent),
+        significand.value(),
+        exponent,
+        :plus,
+        :half_even,
+      )
+    }
+  }
 
   if significand.is_zero() {
     proof float.zero_is_exact(scaled(0, base.radix, 0), exponent, :plus, :half_even)
@@ -57,6 +73,7 @@ pub fn find(format: Format, significand: Nat, exponent: Int, base: Base) -> Shor
   var digits = digits_of(nearest, base), last_place = candidates.exponent
   while digits.last() == 0 {
     invariant are_digits(digits, base.radix) and last_place >= candidates.exponent
+    invariant digits.first() != 0
     invariant number_of(digits, base.radix) * base.radix.power(last_place - candidates.exponent)
       == nearest.value()
 
@@ -73,6 +90,24 @@ pub fn find(format: Format, significand: Nat, exponent: Int, base: Base) -> Shor
       last_place - candidates.exponent,
     )
     ends_decide(interval, number_of(digits, base.radix), last_place)
+  }
+
+  spec (found, zeros) = (number_of(digits, base.radix), last_place - candidates.exponent)
+  prove digits.size >= 1 and found % base.radix != 0 by {
+    positional.digits_are_bounded(digits[..digits.size - 1], base.radix)
+    index_splits(
+      number_of(digits[..digits.size - 1], base.radix),
+      digits[digits.size - 1],
+      base.radix,
+    )
+  }
+
+  prove every rival: Rival {
+    if digits.size > 1 and rival.number < base.radix.power(digits.size - 1) {
+      not interval.has(scaled(rival.number, base.radix, rival.exponent))
+    }
+  } by {
+    nothing_is_shorter(candidates, interval, found, zeros, digits.size, rival)
   }
 
   Shortest { digits, exponent: last_place }
@@ -137,8 +172,9 @@ fn Candidates.new(format: Format, significand: Nat, exponent: Int, base: Base) -
 fn Candidates.coarser(self, radix: u64) -> Candidates? {
   proved require radix >= 2
 
-  claim if result is some(fewer) { fewer.are_coarser_than(self, radix) }
+  claim if result is some(fewer) { fewer.are_coarser_than(self, radix) } else { @are_final(radix) }
 
+  proof nat.equality_is_by_value(@low, @high)
   if @low == @high { return none }
 
   // Once the value has a single digit, a larger unit could only take the answer farther from it.

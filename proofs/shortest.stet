@@ -266,3 +266,97 @@ proof fn neighbors_are_close(candidates: Candidates, interval: Interval) {
   versus_in_whole_numbers(interval, below + 1, unit, interval.bottom())
   prove doubled == 2 * below or doubled == 2 * below + 1
 }
+
+// No larger unit can give fewer digits.
+spec fn Candidates.are_final(self, radix: Int) -> Bool {
+  require radix > 0
+
+  @low.value() == @high.value()
+    or @doubled.whole.value() < 2 * radix
+    or (@low.value() - 1) / radix == @high.value() / radix
+}
+
+// Once a final candidate has lost its zeros, and still has several digits, nothing in the interval
+// has its last digit at a higher place.
+proof fn nothing_is_coarser(
+  candidates: Candidates,
+  interval: Interval,
+  found: Int,
+  zeros: Int,
+  rival: Int,
+) {
+  spec (radix, nearest) = (interval.radix, found * interval.radix.power(zeros))
+
+  require candidates.are_for(interval), candidates.are_final(radix), zeros >= 0, rival >= 0
+  require found >= radix, found % radix != 0
+  require candidates.low.value()
+    <= nearest
+    <= max(candidates.low.value(), (candidates.doubled.whole.value() + 1) / 2)
+
+  spec unit = candidates.exponent + zeros + 1
+
+  claim not (interval.is_high_enough(rival, unit) and interval.is_low_enough(rival, unit))
+
+  (low, high, multiple) =
+    (candidates.low.value(), candidates.high.value(), rival * radix.power(zeros))
+  neighbors_are_close(candidates, interval)
+  candidates_decide(candidates, interval, rival, zeros + 1)
+  mul_monotonic(1, radix.power(zeros), found)
+  prove nearest > radix
+  prove rival * radix.power(zeros + 1) == multiple * radix
+  if low == high {
+    index_splits(rival, 0, radix)
+    fraction.keeps_sign(found - rival * radix, radix.power(zeros))
+  } else {
+    quotient_bound(low - 1, radix, multiple)
+    quotient_bound(high, radix, multiple)
+  }
+}
+
+// A rival with fewer digits either ends at a higher place, or is below a power of the radix that
+// does, which is itself no more than what was found.
+proof fn nothing_is_shorter(
+  candidates: Candidates,
+  interval: Interval,
+  found: Int,
+  zeros: Int,
+  size: Int,
+  rival: Rival,
+) {
+  spec (radix, nearest) = (interval.radix, found * interval.radix.power(zeros))
+
+  require candidates.are_for(interval), candidates.are_final(radix), zeros >= 0, size >= 2
+  require rival.number < radix.power(size - 1) <= found, found % radix != 0
+  require candidates.low.value()
+    <= nearest
+    <= max(candidates.low.value(), (candidates.doubled.whole.value() + 1) / 2)
+
+  claim not interval.has(scaled(rival.number, radix, rival.exponent))
+
+  last = candidates.exponent + zeros
+  ends_decide(interval, rival.number, rival.exponent)
+  power_grows_with_exponent(radix, 0, size - 1)
+  if rival.exponent > last {
+    places = rival.exponent - last - 1
+    versus_in_smaller_unit(interval, rival.number, rival.exponent, places, interval.bottom())
+    versus_in_smaller_unit(interval, rival.number, rival.exponent, places, interval.top())
+    nothing_is_coarser(candidates, interval, found, zeros, rival.number * radix.power(places))
+  } else {
+    (power, places) = (radix.power(size - 2), last + 1 - rival.exponent)
+    nothing_is_coarser(candidates, interval, found, zeros, power)
+    neighbors_are_close(candidates, interval)
+    candidates_decide(candidates, interval, power, zeros + 1)
+    mul_monotonic(power * radix, found, radix.power(zeros))
+    prove interval.is_low_enough(power, last + 1)
+    power_grows_with_exponent(radix, 0, places)
+    mul_monotonic(radix, radix.power(places), power)
+    versus_in_smaller_unit(interval, power, last + 1, places, interval.bottom())
+    versus_rises(
+      interval,
+      rival.number,
+      power * radix.power(places),
+      rival.exponent,
+      interval.bottom(),
+    )
+  }
+}
