@@ -62,6 +62,14 @@ internal spec fn Rounded.is_rounding_of(
     and @is_inexact == (size.versus(significand.value(), exponent) != 0)
 }
 
+internal spec fn Rounded.is_exact_infinity(self, format: Format, sign: Sign) -> Bool {
+  @value.format == format
+    and @value.sign == sign
+    and @value.magnitude is :infinite
+    and not @is_inexact
+    and not @did_overflow
+}
+
 // A number rounds to a value if it rounds past the one before, and not past the value itself.
 internal spec fn Format.rounds_to(
   self,
@@ -238,7 +246,7 @@ pub fn Float.round_to(self, format: Format, rounding: Round = :half_even) -> Rou
       @sign,
       rounding,
     )
-    :infinite => result == exactly(format.infinity(@sign))
+    :infinite => result.is_exact_infinity(format, @sign)
   }
 
   match @magnitude {

@@ -6,6 +6,7 @@ import ./arithmetic/fraction
 import ./arithmetic/nat
 import ./base
 import ./float
+import ./grammar
 import ./machine
 import ./numeral as numerals
 import ./parser
@@ -47,8 +48,29 @@ pub const x87_extended: Format = Format {
 // "-1.5e3" in decimal, "1.8p3" in hexadecimal or "1:30.15@2" in radix 60.
 pub fn read(text: Str, format: Format, radix: Radix = 10, rounding: Round = :half_even) -> Rounded
     fails InvalidLiteral {
+  claim match grammar.meaning(text, radix) {
+    some(:finite(written)) =>
+      succeeds and result.is_rounding_of(written.size(radix), format, written.sign, rounding)
+    some(:infinite(sign)) => succeeds and result.is_exact_infinity(format, sign)
+    none => fails
+  }
+
   match parser.parse(text, radix) {
-    :finite(number) => reading.round(number, format, rounding)
+    :finite(number) => {
+      rounded = reading.round(number, format, rounding)
+      proof if grammar.meaning(text, radix) is some(:finite(written)) {
+        float.alike_round_alike(
+          rounded,
+          written.size(radix),
+          number.size(),
+          format,
+          number.sign,
+          rounding,
+        )
+      }
+
+      rounded
+    }
     :infinite(sign) => float.exactly(format.infinity(sign))
   }
 }

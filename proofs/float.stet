@@ -392,6 +392,20 @@ pub proof fn alike_round_alike(
   }
 }
 
+pub proof fn equals_are_alike(format: Format, x: Fraction, y: Fraction) {
+  require x.compare(y) == 0
+
+  claim are_alike(format, x, y)
+
+  prove every m in 0..pow2(format.precision + 1) {
+    every e in format.lowest_exponent() - 1..format.highest_exponent() + 1 {
+      x.versus(m, e) == y.versus(m, e)
+    }
+  } by {
+    fraction.compare_chains(x, y, fraction.scaled(m, 2, e))
+  }
+}
+
 // A floor with more bits than the precision decides how a number compares with m * 2^e.
 proof fn floor_decides(
   x: Fraction,

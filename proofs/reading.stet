@@ -96,3 +96,124 @@ proof fn prefix_decides(number: Exact, prefix: Prefix, steps: Int, shift: Int) {
   fraction.compare_chains(all, fraction.scaled(prefix.number.value(), radix, count), bound)
   fraction.compare_chains(all, fraction.scaled(prefix.number.value() + 1, radix, count), bound)
 }
+
+// Whether two exponents are the same, or both so far out on one side that no digits bring them
+// back.
+pub spec fn are_as_good(a: Int, b: Int) -> Bool {
+  a == b or min(a, b) >= 1 << 59 or max(a, b) <= -(1 << 59)
+}
+
+// Limiting a power of the radix changes nothing that any format could show.
+pub proof fn limit_is_harmless(
+  format: Format,
+  number: Int,
+  size: Size,
+  radix: Int,
+  exponent: Int,
+  limited: Int,
+) {
+  require radix >= 2, 0 <= number < radix.power(size), are_as_good(exponent, limited)
+
+  spec (x, y) = (fraction.scaled(number, radix, exponent), fraction.scaled(number, radix, limited))
+
+  claim float.are_alike(format, x, y) and x.times_power(2, 0) == x and y.times_power(2, 0) == y
+
+  if number == 0 {
+    prove x.compare(y) == 0
+    float.equals_are_alike(format, x, y)
+  } else if exponent != limited {
+    far_exponent_is_far_out(format, number, size, radix, exponent)
+    far_exponent_is_far_out(format, number, size, radix, limited)
+    float.far_out_are_alike(format, x, y, exponent > 0)
+  }
+}
+
+proof fn far_exponent_is_far_out(
+  format: Format,
+  number: Int,
+  size: Size,
+  radix: Int,
+  exponent: Int,
+) {
+  require radix >= 2, 0 < number < radix.power(size), exponent.abs() >= 1 << 58
+
+  spec x = fraction.scaled(number, radix, exponent)
+
+  claim float.is_far_out(format, x, exponent > 0)
+
+  // The number is at least radix^exponent, and less than radix^(exponent + size).
+  count = if exponent > 0 { exponent } else { exponent + size }
+  fraction.compare_same_unit(
+    number,
+    if exponent > 0 { 1 } else { radix.power(size) },
+    radix,
+    exponent,
+  )
+  fraction.smaller_unit(x, 1, radix, exponent + size, size)
+  prove x.top > 0
+
+  // A power of the radix is farther from 1 than the same power of two is.
+  (power, of_two) = (fraction.scaled(1, radix, count), fraction.scaled(1, 2, count))
+  power_grows_with_base(2, radix, count.abs())
+  prove if exponent > 0 { power.compare(of_two) >= 0 } else { power.compare(of_two) <= 0 }
+  fraction.compare_chains(x, power, of_two)
+  if exponent > 0 {
+    fraction.higher_power_is_larger(x, format.max_exponent + 2, count)
+  } else {
+    fraction.higher_power_is_larger(x, count, format.lowest_exponent() - 1)
+  }
+}
+
+// Nor does limiting a power of two, in a radix that allows one.
+pub proof fn limit_of_twos_is_harmless(
+  format: Format,
+  number: Int,
+  size: Size,
+  radix: Int,
+  places: Int,
+  twos: Int,
+  limited: Int,
+) {
+  require 2 <= radix <= 16,
+    0 <= number < radix.power(size),
+    0 <= places <= size,
+    are_as_good(twos, limited)
+
+  spec plain = fraction.scaled(number, radix, -places)
+  spec (x, y) = (plain.times_power(2, twos), plain.times_power(2, limited))
+
+  claim float.are_alike(format, x, y)
+
+  if number == 0 {
+    prove x.compare(y) == 0
+    float.equals_are_alike(format, x, y)
+  } else if twos != limited {
+    power_grows_with_exponent(radix, places, size)
+    power_grows_with_base(radix, 16, size)
+    power_of_power(2, 4, size)
+    prove plain.top == number
+      and plain.bottom == radix.power(places)
+      and radix.power(size) <= Int(2).power(4 * size)
+    far_twos_are_far_out(format, plain, 4 * size, twos)
+    far_twos_are_far_out(format, plain, 4 * size, limited)
+    float.far_out_are_alike(format, x, y, twos > 0)
+  }
+}
+
+proof fn far_twos_are_far_out(format: Format, x: Fraction, width: Int, twos: Int) {
+  require 0 <= width <= 1 << 58, twos.abs() >= 1 << 59
+  require 0 < x.top < Int(2).power(width), x.bottom <= Int(2).power(width)
+
+  claim float.is_far_out(format, x.times_power(2, twos), twos > 0)
+
+  mul_monotonic(1, x.top, Int(2).power(width))
+  mul_monotonic(1, x.bottom, Int(2).power(width))
+  prove x.versus(1, -width) >= 0 and x.versus(1, width) < 0 and x.times_power(2, twos).top > 0
+  if twos > 0 {
+    fraction.versus_doubled(x, twos, 1, format.max_exponent + 2)
+    fraction.higher_power_is_larger(x, format.max_exponent + 2 - twos, -width)
+  } else {
+    fraction.versus_doubled(x, twos, 1, format.lowest_exponent() - 1)
+    fraction.higher_power_is_larger(x, width, format.lowest_exponent() - 1 - twos)
+  }
+}
