@@ -1,10 +1,14 @@
 // The rules that are about more than one call. Each function makes the package's real calls, and
 // claims that its rule held.
 import ./arithmetic/fraction
+import ./arithmetic/fraction { Fraction }
 import ./arithmetic/positional
 import ./float
 import ./float { Rounded }
-import ./radix_float { Float, Numeral, Radix, read_numeral, shortest_numeral }
+import ./grammar
+import ./radix_float {
+  Float, Format, Numeral, Radix, Sign, print, read, read_numeral, shortest_numeral,
+}
 import ./shortest { Rival }
 
 // A finite value's shortest numeral reads back as the identical value, even if that's a zero.
@@ -45,4 +49,75 @@ pub fn no_shorter_numeral_reads_back(value: Float, other: Numeral) -> Bool {
   }
 
   back.value != value
+}
+
+// Whatever is printed is a literal, and reads back as the identical value.
+pub fn printed_value_reads_back(value: Float, radix: Radix) -> Bool {
+  claim result
+
+  text = print(value, radix)
+  back = read(text, value.format, radix) catch _ { return false }
+  numeral = shortest_numeral(value, radix) else return back.value == value
+  _again = read_numeral(numeral, value.format)
+  proof if grammar.meaning(text, radix) is some(:finite(written)) {
+    equal_numbers_read_alike(
+      back,
+      _again,
+      written.size(radix),
+      numeral.size(),
+      value.format,
+      value.sign,
+    )
+  }
+
+  shortest_numeral_reads_back(value, radix) and back.value == value
+}
+
+// Nor does any literal that stands for the same number as a numeral with fewer digits. That's every
+// literal with fewer significant digits, unless it has a `p` exponent (see NOTES.md).
+pub fn no_shorter_literal_reads_back(value: Float, text: Str, other: Numeral) -> Bool {
+  claim if grammar.meaning(text, other.radix) is some(:finite(written))
+      and written.sign == other.sign
+      and written.size(other.radix).compare(other.size()) == 0 {
+    result
+  }
+
+  numeral = shortest_numeral(value, other.radix) else return true
+  if not (0 < other.digits.size < numeral.digits.size) { return true }
+
+  back = read(text, value.format, other.radix) catch _ { return false }
+  _again = read_numeral(other, value.format)
+  proof if grammar.meaning(text, other.radix) is some(:finite(written))
+      and written.sign == other.sign
+      and written.size(other.radix).compare(other.size()) == 0 {
+    equal_numbers_read_alike(
+      back,
+      _again,
+      written.size(other.radix),
+      other.size(),
+      value.format,
+      other.sign,
+    )
+  }
+
+  no_shorter_numeral_reads_back(value, other) and back.value != value
+}
+
+proof fn equal_numbers_read_alike(
+  a: Rounded,
+  b: Rounded,
+  x: Fraction,
+  y: Fraction,
+  format: Format,
+  sign: Sign,
+) {
+  require x.compare(y) == 0
+  require a.is_rounding_of(x, format, sign, :half_even),
+    b.is_rounding_of(y, format, sign, :half_even)
+
+  claim a == b
+
+  float.equals_are_alike(format, x, y)
+  float.alike_round_alike(b, x, y, format, sign, :half_even)
+  float.one_result_is_right(a, b, x, format, sign, :half_even)
 }

@@ -78,6 +78,15 @@ pub fn read(text: Str, format: Format, radix: Radix = 10, rounding: Round = :hal
 // Returns a literal with the fewest significant digits that `read` turns back into this value,
 // given the same format and radix, and rounding to nearest with ties to even.
 pub fn print(value: Float, radix: Radix = 10) -> Text {
+  claim match (value.magnitude, grammar.meaning(result, radix)) {
+    (:finite(_, _), some(:finite(written))) => written.sign == value.sign
+      and written.twos == 0
+      and shortest_numeral(value, radix) is some(numeral)
+      and written.size(radix).compare(numeral.size()) == 0
+    (:infinite, some(:infinite(sign))) => sign == value.sign
+    else => false
+  }
+
   numeral = shortest_numeral(value, radix) else return writer.infinity(value.sign, radix)
   writer.finite(numeral)
 }

@@ -1,14 +1,30 @@
 // Writes digits and an exponent as a literal.
+part proofs/writer
+
+import ./arithmetic/fraction
+import ./arithmetic/positional
+import ./arithmetic/positional { are_digits, number_of }
+import ./grammar
+import ./grammar { Progress, Written }
 import ./numeral { Numeral }
 import ./rounding { Sign }
 import ./syntax
 
 pub fn infinity(sign: Sign, radix: Int) -> Text {
+  claim if radix >= 2 { grammar.meaning(result, radix) == :infinite(sign) }
+
   "{prefix(sign)}{if syntax.allows_inf(radix) { "inf" } else { "@inf@" }}"
 }
 
 // Writes an exponent only if that's shorter than writing the zeros that it stands for.
 pub fn finite(numeral: Numeral) -> Text {
+  proved require numeral.digits.size > 0
+
+  claim grammar.meaning(result, numeral.radix) is some(:finite(written))
+    and written.sign == numeral.sign
+    and written.twos == 0
+    and written.size(numeral.radix).compare(numeral.size()) == 0
+
   Numeral { sign, radix, digits, exponent } = numeral
   whole_digits = digits.size + exponent
   var out = ""
@@ -18,12 +34,20 @@ pub fn finite(numeral: Numeral) -> Text {
     add_digits(edit out, digits, radix, 1)
     out.push(if syntax.allows_e(radix) { 'e' } else { '@' })
     out.add_int(whole_digits - 1)
+    proof literal_reads_back(out, sign, digits, radix, 1, whole_digits - 1)
   } else if exponent > 0 {
-    add_digits(edit out, digits + List.filled(exponent, 0), radix, whole_digits)
+    padded = digits + List.filled(exponent, 0)
+    add_digits(edit out, padded, radix, whole_digits)
+    proof literal_reads_back(out, sign, padded, radix, whole_digits, none)
+    proof zeros_behind(digits, padded, radix)
   } else if whole_digits <= 0 {
-    add_digits(edit out, List.filled(1 - whole_digits, 0) + digits, radix, 1)
+    padded = List.filled(1 - whole_digits, 0) + digits
+    add_digits(edit out, padded, radix, 1)
+    proof literal_reads_back(out, sign, padded, radix, 1, none)
+    proof positional.zeros_in_front(padded, radix, 1 - whole_digits)
   } else {
     add_digits(edit out, digits, radix, whole_digits)
+    proof literal_reads_back(out, sign, digits, radix, whole_digits, none)
   }
 
   out
@@ -48,7 +72,13 @@ fn decimal_size(number: Int) -> Int { Int(number < 0) + 1 + max(number.abs(), 1)
 
 // The point comes after `whole_digits` digits, if any follow it.
 fn add_digits(edit out: Text, digits: [Int], radix: Int, whole_digits: Int) {
+  proved require are_digits(digits, radix), whole_digits >= 1
+
+  claim out == old out + mantissa(digits, radix, whole_digits)
+
   for index, digit in digits {
+    invariant out == old out + mantissa(digits[..index], radix, whole_digits)
+
     if index == whole_digits { out.push('.') }
     if radix <= syntax.largest_lettered_radix {
       out.push(digit.base36_digit())

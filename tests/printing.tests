@@ -92,3 +92,9 @@ test "of two shortest literals that are equally near, the even one is printed" {
   expect print(read("0.75", format).value) == "0.8"
   expect print(read("0.25", Format { ..format, precision: 1 }).value) == "0.2"
 }
+
+// NOTES.md has an open question about this.
+test "a power of two isn't printed, even where it would save a digit" {
+  value = read("3p-1", binary64, 16).value
+  expect print(value, 16) == "1.8"
+}
