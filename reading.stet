@@ -30,6 +30,14 @@ pub fn round(number: Exact, format: Format, rounding: Round) -> Rounded {
   claim result.is_honest(format, number.sign, rounding)
   claim result.is_rounding_of(number.size(), format, number.sign, rounding)
 
+  // A number that's a few bits or more out of range is settled from its first word of digits, and
+  // without any power of the radix.
+  spec is_far_above = number.size().versus(1, format.max_exponent + 4) >= 0
+  spec is_far_below = number.size().versus(1, format.lowest_exponent() - 4) < 0
+
+  claim if is_far_above or is_far_below { scaled never called }
+  claim before Digits.prefix(_, chunks) { chunks == 1 or not (is_far_above or is_far_below) }
+
   if number.digits.is_zero() {
     proof float.zero_is_exact(number.size(), format.lowest_exponent(), number.sign, rounding)
     return float.exactly(format.zero(number.sign))
@@ -56,6 +64,14 @@ pub fn round(number: Exact, format: Format, rounding: Round) -> Rounded {
     prove number.size().top > 0
     proof fraction.higher_power_is_larger(number.size(), estimate + 3, format.lowest_exponent() - 1)
     return float.underflow(format, number.sign, rounding)
+  }
+
+  prove not is_far_above and not is_far_below by {
+    if estimate + 3 <= format.max_exponent + 4 {
+      fraction.higher_power_is_larger(number.size(), estimate + 3, format.max_exponent + 4)
+    }
+
+    fraction.higher_power_is_larger(number.size(), format.lowest_exponent() - 4, estimate - 1)
   }
 
   // This leaves from 1 to 4 bits more than the precision before the point.
