@@ -58,9 +58,6 @@ pub fn Base.bits_in(self, count: Int) -> i128 {
 
   bits = (i128(count) * @logarithm) >> log_places
   proof {
-    pow2_is_shift(log_places)
-    mul_monotonic(1 << log_places, @logarithm, count.abs())
-    prove bits * (1 << log_places) <= count * @logarithm < (bits + 1) * (1 << log_places)
     slack = if @odd_part == 1 { 0 } else { 2 }
     logarithm_decides(@radix, @logarithm, slack, pow2(log_places), count, bits - 1)
     logarithm_decides(@radix, @logarithm, slack, pow2(log_places), count, bits + 2)
@@ -78,8 +75,6 @@ pub fn Base.digits_in(self, bits: Int) -> Int {
   logarithm = i128(@logarithm) + if bits > 0 { 2 } else { 0 }
   count = Int(((i128(bits) << log_places) - 1).floor_div(logarithm))
   proof {
-    pow2_is_shift(log_places)
-    prove count * logarithm < bits * (1 << log_places) and (count >= 0) == (bits > 0)
     slack = if @odd_part == 1 { 0 } else { 2 }
     logarithm_decides(@radix, @logarithm, slack, pow2(log_places), count, bits)
   }
@@ -93,7 +88,6 @@ fn work_out(radix: Radix) -> Base {
   word = u64(radix)
   var chunk_size = 1, chunk_scale = word
   while chunk_scale.checked_mul(word) is some(larger) {
-    invariant chunk_size >= 1 and chunk_scale == radix.power(chunk_size)
     decreases u64.max_value() - chunk_scale
 
     chunk_scale = larger
@@ -147,10 +141,7 @@ fn logarithm_of(word: u64) -> Int {
     }
 
     square = mantissa.mul_high(mantissa)
-    proof {
-      pow2_grows(_place, log_places)
-      pow2_is_shift(log_places)
-    }
+    proof pow2_grows(_place, log_places)
 
     proof square_is_sound(estimate, square)
     spec cuts = estimate.times(estimate).cut(64).cuts
@@ -159,7 +150,6 @@ fn logarithm_of(word: u64) -> Int {
     mantissa = if reached_two { square } else { square << 1 }
   }
 
-  proof pow2_is_shift(log_places)
   proof estimate_gives_logarithm(Estimate {
     base: word,
     count: pow2(log_places),

@@ -1,6 +1,5 @@
 // Collects a number's digits, packed into words. They become a big integer only as far as that's
 // needed, which for a long string is seldom far.
-import ./arithmetic/fraction
 import ./arithmetic/nat { Nat }
 import ./arithmetic/positional
 import ./arithmetic/positional { number_of }
@@ -98,14 +97,9 @@ proof fn rest_is_less_than_a_unit(digits: Digits, count: Int) {
   claim first > 0 and 0 <= rest < unit and if count == 1 { first < scale }
   claim (rest == 0) == (digits.tail == 0 and every i in count..chunks.size { chunks[i] == 0 })
 
-  (later, tail_scale) = (number_of(chunks[count..], scale), radix.power(digits.tail_size))
   positional.split_digits(chunks, scale, count)
   positional.digits_are_bounded(chunks[..count], scale)
   positional.digits_are_bounded(chunks[count..], scale)
   power_of_power(radix, digits.base.chunk_size, chunks.size - count)
   power_of_sum(radix, (chunks.size - count) * digits.base.chunk_size, digits.tail_size)
-  prove unit == Int(scale).power(chunks.size - count) * tail_scale
-  prove rest == later * tail_scale + digits.tail
-  mul_monotonic(later + 1, Int(scale).power(chunks.size - count), tail_scale)
-  fraction.keeps_sign(later, tail_scale)
 }

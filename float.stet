@@ -196,10 +196,7 @@ pub fn Format.round(
   claim result.is_honest(self, sign, rounding)
   claim result.is_rounding_of(size, self, sign, rounding)
 
-  if significand.is_zero() {
-    proof zero_is_exact(size, @lowest_exponent(), sign, rounding)
-    return exactly(@zero(sign))
-  }
+  if significand.is_zero() { return exactly(@zero(sign)) }
 
   spec width = significand.bit_width()
   proof top_bit(significand.value(), width, exponent)
@@ -228,7 +225,6 @@ pub fn Format.round(
   }
 
   spec kept = bits.shifted(significand.value(), -extra)
-  prove is_cut(size, kept, last, dropped)
   prove @has_value(kept, last) by {
     bits.width_of_shifted(significand.value(), width, -extra)
     bits.width_compares(kept, max(width - extra, 0), @precision)

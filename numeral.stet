@@ -37,7 +37,6 @@ pub fn to_exact(numeral: Numeral) -> Exact {
 
   var digits = Digits(Base(numeral.radix))
   for _at, digit in numeral.digits {
-    invariant digits.base.radix == numeral.radix
     invariant digits.value() == positional.number_of(numeral.digits[.._at], numeral.radix)
 
     digits.push(digit)

@@ -1,6 +1,5 @@
 // The rules that are about more than one call. Each function makes the package's real calls, and
 // claims that its rule held.
-import ./arithmetic/fraction
 import ./arithmetic/fraction { Fraction }
 import ./arithmetic/positional
 import ./float
@@ -9,7 +8,6 @@ import ./grammar
 import ./radix_float {
   Float, Format, Numeral, Radix, Sign, print, read, read_numeral, shortest_numeral,
 }
-import ./shortest { Rival }
 
 // A finite value's shortest numeral reads back as the identical value, even if that's a zero.
 pub fn shortest_numeral_reads_back(value: Float, radix: Radix) -> Bool {
@@ -39,13 +37,6 @@ pub fn no_shorter_numeral_reads_back(value: Float, other: Numeral) -> Bool {
   proof {
     positional.digits_are_bounded(other.digits, other.radix)
     power_grows_with_exponent(other.radix, other.digits.size, numeral.digits.size - 1)
-    rival = Rival {
-      number: positional.number_of(other.digits, other.radix),
-      exponent: other.exponent,
-    }
-
-    prove rival.number < other.radix.power(numeral.digits.size - 1)
-    prove other.size() == fraction.scaled(rival.number, other.radix, rival.exponent)
   }
 
   back.value != value
@@ -73,8 +64,8 @@ pub fn printed_value_reads_back(value: Float, radix: Radix) -> Bool {
   shortest_numeral_reads_back(value, radix) and back.value == value
 }
 
-// Nor does any literal that stands for the same number as a numeral with fewer digits. That's every
-// literal with fewer significant digits, unless it has a `p` exponent (see NOTES.md).
+// No literal reads back as the value if it stands for the same number as a numeral with fewer
+// digits. Every literal with fewer significant digits does, unless it has a `p` exponent.
 pub fn no_shorter_literal_reads_back(value: Float, text: Str, other: Numeral) -> Bool {
   claim if grammar.meaning(text, other.radix) is some(:finite(written))
       and written.sign == other.sign
@@ -118,6 +109,6 @@ proof fn equal_numbers_read_alike(
   claim a == b
 
   float.equals_are_alike(format, x, y)
-  float.alike_round_alike(b, x, y, format, sign, :half_even)
+  float.alike_round_alike(b, x, y, format, sign, :half_even)  // So `b` is a rounding of x too.
   float.one_result_is_right(a, b, x, format, sign, :half_even)
 }

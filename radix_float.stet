@@ -56,27 +56,14 @@ pub fn read(text: Str, format: Format, radix: Radix = 10, rounding: Round = :hal
   }
 
   match parser.parse(text, radix) {
-    :finite(number) => {
-      rounded = reading.round(number, format, rounding)
-      proof if grammar.meaning(text, radix) is some(:finite(written)) {
-        float.alike_round_alike(
-          rounded,
-          written.size(radix),
-          number.size(),
-          format,
-          number.sign,
-          rounding,
-        )
-      }
-
-      rounded
-    }
+    :finite(number) => reading.round(number, format, rounding)
     :infinite(sign) => float.exactly(format.infinity(sign))
   }
 }
 
 // Returns a literal with the fewest significant digits that `read` turns back into this value,
-// given the same format and radix, and rounding to nearest with ties to even.
+// given the same format and radix, and rounding to nearest with ties to even. It never has a `p`
+// exponent, even where that would save a digit.
 pub fn print(value: Float, radix: Radix = 10) -> Text {
   claim match (value.magnitude, grammar.meaning(result, radix)) {
     (:finite(_, _), some(:finite(written))) => written.sign == value.sign
@@ -96,17 +83,7 @@ pub fn read_numeral(numeral: Numeral, format: Format, rounding: Round = :half_ev
   claim result.is_honest(format, numeral.sign, rounding)
   claim result.is_rounding_of(numeral.size(), format, numeral.sign, rounding)
 
-  number = numerals.to_exact(numeral)
-  rounded = reading.round(number, format, rounding)
-  proof float.alike_round_alike(
-    rounded,
-    numeral.size(),
-    number.size(),
-    format,
-    numeral.sign,
-    rounding,
-  )
-  rounded
+  reading.round(numerals.to_exact(numeral), format, rounding)
 }
 
 // Returns the fewest digits that read back as the value, to nearest with ties to even, or none for

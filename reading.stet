@@ -50,7 +50,6 @@ pub fn round(number: Exact, format: Format, rounding: Round) -> Rounded {
   first_width = first.number.bit_width()
   estimate = base.bits_in(number.exponent + first.digits_left) + first_width - 1 + number.twos
   proof {
-    bits.word_is_64_bits()
     bits.width_compares(first.number.value(), first_width, 64)
     estimate_is_close(number, first, first_width, estimate - first_width + 1 - number.twos)
   }
@@ -84,20 +83,9 @@ pub fn round(number: Exact, format: Format, rounding: Round) -> Rounded {
     if scaled(number, number.digits.prefix(chunks), shift, width) is some(floor) {
       // One more bit stands for whatever follows the point, which is all that rounding asks of it.
       significand = floor.whole.times_word(2, u64(Int(not floor.is_exact)))
-      rounded = format.round(number.sign, significand, -shift - 1, rounding)
-      proof {
-        float.one_bit_stands_for_the_rest(
-          format,
-          number.size(),
-          -shift,
-          floor.whole.value(),
-          floor.is_exact,
-        )
-        stand_in = fraction.scaled(significand.value(), 2, -shift - 1)
-        float.alike_round_alike(rounded, number.size(), stand_in, format, number.sign, rounding)
-      }
-
-      return rounded
+      spec whole = floor.whole.value()
+      proof float.one_bit_stands_for_the_rest(format, number.size(), -shift, whole, floor.is_exact)
+      return format.round(number.sign, significand, -shift - 1, rounding)
     }
 
     chunks *= 2

@@ -104,8 +104,6 @@ fn Scale.apply_long(edit self, number: Nat) -> Floor {
   // The error takes up to 60 bits, and with the other 68, doubt is rare unless it's contrived.
   var power = @power.take() else Power(@odd_part, @count.abs(), @width + 128)
   loop {
-    invariant power.stands_for(@odd_part, @count.abs())
-
     attempt = if @count >= 0 {
       power.multiply(number, @shift)
     } else {
@@ -136,7 +134,6 @@ fn Power.new(odd: u64, count: Int, width: Int) -> Power {
   spec parts = pow2(width - 1)
   spec var estimate = Estimate { base: odd, count: 0, leading: 1, exponent: 0, cuts: 0 }
   proof {
-    bits.word_is_64_bits()
     pow2_grows(63, width - 1)
     bits.width_of_word(u64(count))
     approximation.exact_is_sound(odd, 0, 0, parts)
@@ -145,7 +142,6 @@ fn Power.new(odd: u64, count: Int, width: Int) -> Power {
   for position in reverse 0..count.bit_width() {
     invariant estimate.base == odd and estimate.count == count / pow2(position)
     invariant estimate.leading == leading.value() and estimate.exponent == dropped
-    invariant is_on_track(estimate, parts) and estimate.leading < 2 * parts
 
     spec has_bit = ((count >> position) & 1) == 1
     proof bits.next_bit(count, position)

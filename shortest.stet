@@ -174,7 +174,6 @@ fn Candidates.coarser(self, radix: u64) -> Candidates? {
 
   claim if result is some(fewer) { fewer.are_coarser_than(self, radix) } else { @are_final(radix) }
 
-  proof nat.equality_is_by_value(@low, @high)
   if @low == @high { return none }
 
   // Once the value has a single digit, a larger unit could only take the answer farther from it.
@@ -224,13 +223,10 @@ fn unpack(chunks: [u64], base: Base) -> List<Int> {
   radix = u64(base.radix)
   var digits = List.filled(chunks.size * base.chunk_size, 0)
   for index, chunk in chunks {
-    invariant digits.size == chunks.size * base.chunk_size and are_digits(digits, radix)
-    invariant 0 <= index * base.chunk_size <= digits.size
     invariant number_of(digits[..index * base.chunk_size], radix)
       == number_of(chunks[..index], base.chunk_scale)
 
     spec (start, end, before) = (index * base.chunk_size, (index + 1) * base.chunk_size, digits)
-    proof mul_monotonic(index + 1, chunks.size, base.chunk_size)
     var rest = chunk
     for at in reverse index * base.chunk_size..(index + 1) * base.chunk_size {
       invariant digits.size == before.size
@@ -239,13 +235,10 @@ fn unpack(chunks: [u64], base: Base) -> List<Int> {
       invariant rest * base.radix.power(end - at) + number_of(digits[at..end], radix) == chunk
       invariant rest < base.radix.power(at - start)
 
-      spec done = digits[at + 1..end]
-
       // Dividing by a constant is several times as fast.
       quotient = if radix == 10 { rest / 10 } else { rest / radix }
       digits[at] = Int(rest - quotient * radix)
       proof positional.digit_in_front(digits[at..end], radix, quotient, at - start)
-      prove digits[at..end][1..] == done
       rest = quotient
     }
 

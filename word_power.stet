@@ -99,7 +99,6 @@ fn work_out(odd: u64, count: Int) -> WordPower {
 
   if odd == 1 or count == 0 {
     proof approximation.power_of_one(count)
-    proof if odd > 0 { word_stands_for(from_word(1), odd, count) }
     return from_word(1)
   }
 
@@ -109,7 +108,6 @@ fn work_out(odd: u64, count: Int) -> WordPower {
   var power = factor
   spec var reached = count.sign()
   proof bits.width_of_word(u64(steps))
-  prove steps / pow2(steps.bit_width() - 1) == 1
   for position in reverse 0..steps.bit_width() - 1 {
     invariant reached == if count > 0 { steps / pow2(position) } else { -(steps / pow2(position)) }
     invariant reached != 0 and if odd % 2 == 1 { power.stands_for(odd, reached) }
@@ -150,8 +148,6 @@ fn reciprocal(odd: u64) -> WordPower {
   proof bits.word_shifts(odd, zeros)
   (high, rest) = (u64(1) << 63).div_wide(0, odd << zeros)
   (low, _remainder) = rest.div_wide(0, odd << zeros)
-  prove (high * (1 << 64) + low) * (odd * pow2(zeros)) + _remainder == 1 << 191
-  prove high >= 1 << 63
   proof quotient_is_reciprocal(odd, zeros, high * (1 << 64) + low, _remainder)
   WordPower { high, low, exponent: zeros - 191, cuts: 1 }
 }
@@ -169,10 +165,7 @@ inline fn WordPower.times(self, other: WordPower) -> WordPower {
   spec product = @leading() * other.leading()
   prove product == (w3 * (1 << 64) + w2) * (1 << 128) + w1 * (1 << 64) + w0
   proof product_grows(1 << 127, 1 << 127, @leading(), other.leading())
-  proof {
-    pow2_is_shift(127)
-    pow2_is_shift(128)
-  }
+  proof pow2_is_shift(127)
 
   prove ((w1 | w0) != 0) == (product % (1 << 128) != 0)
   prove (((w1 <<% 1) | w0) != 0) == (w1 % (1 << 63) != 0 or w0 != 0)

@@ -77,8 +77,6 @@ fn add_digits(edit out: Text, digits: [Int], radix: Int, whole_digits: Int) {
   claim out == old out + mantissa(digits, radix, whole_digits)
 
   for index, digit in digits {
-    invariant out == old out + mantissa(digits[..index], radix, whole_digits)
-
     if index == whole_digits { out.push('.') }
     if radix <= syntax.largest_lettered_radix {
       out.push(digit.base36_digit())

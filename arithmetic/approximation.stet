@@ -58,29 +58,6 @@ proof fn equal_is_within(x: Fraction, y: Fraction, leading: Int, cuts: Int, part
   require x.top * y.bottom == y.top * x.bottom, is_within(x, leading, cuts, parts)
 
   claim is_within(y, leading, cuts, parts)
-
-  (x_gap, y_gap) = (x.top - leading * x.bottom, y.top - leading * y.bottom)
-  prove x_gap * y.bottom == y_gap * x.bottom
-  fraction.keeps_sign(x_gap, y.bottom)
-  fraction.keeps_sign(y_gap, x.bottom)
-  x_room = leading * x.bottom * parts - x.top * (parts - cuts)
-  y_room = leading * y.bottom * parts - y.top * (parts - cuts)
-  prove x_room * y.bottom == y_room * x.bottom
-  fraction.keeps_sign(x_room, y.bottom)
-  fraction.keeps_sign(y_room, x.bottom)
-}
-
-// Losing c parts and then d parts of what's left loses no more than c + d parts.
-proof fn losses_add(exact: Int, middle: Int, kept: Int, c: Int, d: Int, parts: Int) {
-  require exact >= 0, c >= 0, 0 <= d <= parts, parts > 0
-  require exact * (parts - c) <= middle * parts, middle * (parts - d) <= kept * parts
-
-  claim exact * (parts - c - d) <= kept * parts
-
-  mul_monotonic(exact * (parts - c), middle * parts, parts - d)
-  mul_monotonic(middle * (parts - d), kept * parts, parts)
-  prove exact * c * d >= 0
-  fraction.keeps_sign(kept * parts - exact * (parts - c - d), parts)
 }
 
 proof fn product_is_within(x: Fraction, m: Int, c: Int, y: Fraction, n: Int, d: Int, parts: Int) {
@@ -94,13 +71,8 @@ proof fn product_is_within(x: Fraction, m: Int, c: Int, y: Fraction, n: Int, d: 
   claim is_within(Fraction { top: x.top * y.top, bottom: x.bottom * y.bottom }, m * n, c + d, parts)
 
   (x_low, y_low) = (m * x.bottom, n * y.bottom)
-  prove 0 < x_low <= x.top and 0 < y_low <= y.top
-  prove x.top * (parts - c) <= x_low * parts and y.top * (parts - d) <= y_low * parts
   mul_monotonic(x.top * (parts - c), x_low * parts, y.top)
   mul_monotonic(y.top * (parts - d), y_low * parts, x_low)
-  losses_add(x.top * y.top, x_low * y.top, x_low * y_low, c, d, parts)
-  fraction.keeps_sign(x.top - x_low, y.top)
-  fraction.keeps_sign(y.top - y_low, x_low)
 }
 
 pub proof fn product_is_sound(a: Estimate, b: Estimate, parts: Int) {
@@ -130,15 +102,8 @@ proof fn product_of_scaled(base: Int, m: Int, n: Int, e: Int, f: Int) {
 
   claim x.top * y.top * z.bottom == z.top * (x.bottom * y.bottom)
 
-  two = 2
   fraction.signed_powers_add(base, m, n)
   fraction.signed_powers_add(2, e, f)
-  prove x.top * y.top * z.bottom
-    == (base.power(m) * base.power(n) * base.power(-m - n))
-      * (two.power(e) * two.power(f) * two.power(-e - f))
-  prove z.top * (x.bottom * y.bottom)
-    == (base.power(-m) * base.power(-n) * base.power(m + n))
-      * (two.power(-e) * two.power(-f) * two.power(e + f))
 }
 
 proof fn cut_is_within(x: Fraction, leading: Int, cuts: Int, unit: Int, parts: Int) {
@@ -154,17 +119,6 @@ proof fn cut_is_within(x: Fraction, leading: Int, cuts: Int, unit: Int, parts: I
     cuts + Int(leading % unit != 0),
     parts,
   )
-
-  (kept, lost) = (leading / unit * unit, leading % unit)
-  prove leading == kept + lost
-  if lost != 0 {
-    product_grows(lost, parts, unit, leading / unit)
-    prove leading * (parts - 1) <= kept * parts
-    mul_monotonic(leading * (parts - 1), kept * parts, x.bottom)
-    prove x.top * (parts - cuts) <= leading * x.bottom * parts
-    losses_add(x.top, leading * x.bottom, kept * x.bottom, cuts, 1, parts)
-    prove kept * x.bottom < x.top
-  }
 }
 
 // A cut is sound if it keeps at least `parts` units of the last place.
@@ -201,7 +155,6 @@ pub proof fn padding_is_sound(a: Estimate, parts: Int) {
   y = scaled(1, a.base, 0).times_power(2, 1)
   prove y.top == 2 and y.bottom == 1
   doubled = Fraction { top: 2 * x.top, bottom: x.bottom }
-  prove is_within(doubled, 2 * a.leading, a.cuts, parts)
   equal_is_within(doubled, z, 2 * a.leading, a.cuts, parts)
 }
 
@@ -239,9 +192,6 @@ pub proof fn reciprocal_is_sound(base: Int, leading: Int, places: Int, parts: In
   fraction.power_of_two(places)
   x = scaled(1, base, -1).times_power(2, places)
   prove x.top == pow2(places) and x.bottom == base
-  mul_monotonic(x.top, (leading + 1) * base, parts - 1)
-  mul_monotonic(parts, leading, base)
-  prove is_within(x, leading, 1, parts)
 }
 
 // Compares a multiple of a power with a multiple of some leading bits.
@@ -253,8 +203,6 @@ proof fn versus_multiple(base: Int, count: Int, leading: Int, exponent: Int, fac
 
   claim (order > 0) == (x.top > leading * x.bottom) and (order < 0) == (x.top < leading * x.bottom)
 
-  (a, b) = (scaled(factor, base, count), scaled(factor * leading, 2, exponent))
-  prove a.top * b.bottom - b.top * a.bottom == (x.top - leading * x.bottom) * factor
   fraction.keeps_sign(x.top - leading * x.bottom, factor)
 }
 
@@ -276,7 +224,6 @@ pub proof fn error_is_bounded(a: Estimate, parts: Int, error: Int, factor: Int) 
   fraction.keeps_sign(error, factor)
   if a.cuts > 0 {
     left = parts - a.cuts
-    fraction.keeps_sign(4 * left - a.leading, a.cuts)
     mul_monotonic(4 * a.cuts, error, left)
     fraction.keeps_sign((a.leading + error) * left - a.leading * parts, x.bottom)
     prove x.top * left < (a.leading + error) * x.bottom * left
@@ -298,7 +245,6 @@ pub proof fn at_most_double(a: Estimate, parts: Int) {
   versus_multiple(a.base, a.count, a.leading, a.exponent, 1)
   versus_multiple(a.base, a.count, 2 * a.leading, a.exponent, 1)
   mul_monotonic(parts, 2 * (parts - a.cuts), x.top)
-  fraction.keeps_sign(2 * a.leading * x.bottom - x.top, parts)
 }
 
 // If both ends of a bracket have the same whole part, the number has that too.
@@ -313,10 +259,8 @@ pub proof fn floor_of_bracket(number: Fraction, low: Int, error: Int, exponent: 
   if count >= 0 {
     fraction.keeps_sign(error, pow2(count))
     fraction.finer_bits(number, low, exponent, count)
-    fraction.versus_falls(number, whole, whole + 1, -shift)
   } else {
     unit = pow2(-count)
-    prove whole * unit + low % unit == low and low + error < (whole + 1) * unit
     fraction.finer_bits(number, whole, -shift, -count)
     fraction.finer_bits(number, whole + 1, -shift, -count)
     fraction.versus_falls(number, whole * unit, low, exponent)

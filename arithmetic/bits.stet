@@ -12,18 +12,12 @@ pub spec fn shifted(number: Int, count: Int) -> Int {
   if count >= 0 { number * pow2(count) } else { number / pow2(-count) }
 }
 
-pub proof fn word_is_64_bits() {
-  claim pow2(63) == 1 << 63 and pow2(64) == 1 << 64
-
-  pow2_is_shift(63)
-  pow2_is_shift(64)
-}
+pub proof fn word_is_64_bits() { claim pow2(63) == 1 << 63 and pow2(64) == 1 << 64 }
 
 pub proof fn width_of_word(word: u64) {
   claim has_width(word, word.bit_width())
 
   pow2_is_shift(word.bit_width())
-  if word > 0 { pow2_is_shift(word.bit_width() - 1) }
 }
 
 pub proof fn word_shifts(word: u64, count: Int) {
@@ -42,7 +36,6 @@ pub proof fn trailing_zeros_divide(word: u64, count: Int) {
   claim (word.trailing_zeros() < count) == (word % pow2(count) != 0)
 
   if count >= 64 {
-    word_is_64_bits()
     pow2_grows(64, count)
   } else if count >= 0 {
     pow2_is_shift(count)
@@ -57,9 +50,7 @@ pub proof fn odd_part_of_word(word: u64) {
 
   claim twos < 64 and (word >> twos) % 2 == 1 and word == (word >> twos) * pow2(twos)
 
-  prove twos < 64 and ((word >> twos) & 1) == 1
   word_shifts(word, twos)
-  trailing_zeros_divide(word, twos)
 }
 
 // Bits that are put below a number add to its width.
@@ -69,9 +60,6 @@ pub proof fn width_of_join(high: Int, width: Int, low: Int, count: Int) {
   claim has_width(high * pow2(count) + low, width + count)
 
   pow2_of_sum(width, count)
-  pow2_of_sum(width - 1, count)
-  mul_monotonic(high + 1, pow2(width), pow2(count))
-  mul_monotonic(pow2(width - 1), high, pow2(count))
 }
 
 pub proof fn width_of_shifted(number: Int, width: Int, count: Int) {
@@ -80,14 +68,11 @@ pub proof fn width_of_shifted(number: Int, width: Int, count: Int) {
   claim has_width(shifted(number, count), max(width + count, 0))
 
   if count >= 0 {
-    width_of_join(number, width, 0, count)
+    width_of_join(number, width, 0, count)  // A shift to the left puts zeros below the number.
   } else if width + count <= 0 {
     pow2_grows(width, -count)
   } else {
     pow2_of_sum(width + count, -count)
-    pow2_of_sum(width + count - 1, -count)
-    quotient_bound(number, pow2(-count), pow2(width + count))
-    quotient_bound(number, pow2(-count), pow2(width + count - 1))
   }
 }
 
@@ -96,8 +81,6 @@ pub proof fn width_compares(number: Int, width: Int, count: Int) {
   require has_width(number, width), count >= 0
 
   claim (width <= count) == (number < pow2(count))
-
-  if width <= count { pow2_grows(width, count) } else { pow2_grows(count, width - 1) }
 }
 
 pub proof fn dividing_twice(number: Int, first: Int, second: Int) {
@@ -105,14 +88,6 @@ pub proof fn dividing_twice(number: Int, first: Int, second: Int) {
 
   claim number / first / second == number / (first * second)
   claim number % (first * second) == number / first % second * first + number % first
-
-  mul_monotonic(number / first % second + 1, second, first)
-  division_is_unique(
-    number,
-    first * second,
-    number / first / second,
-    number / first % second * first + number % first,
-  )
 }
 
 // What's above some bits has no effect on them.
@@ -121,14 +96,6 @@ pub proof fn low_bits_of_join(high: Int, low: Int, size: Int, count: Int) {
 
   claim (high * pow2(size) + low) / pow2(count) == high * pow2(size - count) + low / pow2(count)
   claim (high * pow2(size) + low) % pow2(count) == low % pow2(count)
-
-  pow2_of_sum(size - count, count)
-  division_is_unique(
-    high * pow2(size) + low,
-    pow2(count),
-    high * pow2(size - count) + low / pow2(count),
-    low % pow2(count),
-  )
 }
 
 // The step of raising to a power by squaring, which takes in one more of the count's bits.
@@ -139,7 +106,6 @@ pub proof fn next_bit(count: Int, position: Int) {
   claim count / pow2(position) <= count
 
   word_shifts(u64(count), position)
-  dividing_twice(count, pow2(position), 2)
 }
 
 pub proof fn odd_does_not_divide(odd: Int, count: Int, quotient: Int) {
@@ -147,8 +113,5 @@ pub proof fn odd_does_not_divide(odd: Int, count: Int, quotient: Int) {
 
   claim quotient * odd != pow2(count)
 
-  if count > 0 {
-    odd_does_not_divide(odd, count - 1, quotient / 2)
-    prove quotient * odd == 2 * (quotient * (odd / 2)) + quotient
-  }
+  if count > 0 { odd_does_not_divide(odd, count - 1, quotient / 2) }
 }

@@ -86,7 +86,6 @@ fn fill_by_guessing(edit quotient: [u64], edit rest: [u64], divisor: [u64]) {
   }
 
   if limbs.is_less(rest[divisor.size..], top) {
-    proof mul_monotonic(upper + 1, value(top), place(quotient.size))
     fill(edit quotient, edit rest[cut..], top)
     proof guess_is_enough(old rest, divisor, cut, value(quotient))
   } else {
@@ -101,7 +100,6 @@ fn fill_by_guessing(edit quotient: [u64], edit rest: [u64], divisor: [u64]) {
     }
 
     _ = limbs.add(edit rest[cut..], top)
-    prove value(rest[cut..]) == middle + value(top)
   }
 
   prove value(old rest) < (value(quotient) + 1) * value(divisor)
@@ -113,7 +111,6 @@ fn fill_by_guessing(edit quotient: [u64], edit rest: [u64], divisor: [u64]) {
   proof limbs.split(divisor, cut)
   var is_negative = limbs.subtract(edit rest, multiplication.multiply(quotient, divisor[..cut]))
   while is_negative {
-    invariant value(old rest) < (value(quotient) + 1) * value(divisor)
     invariant value(quotient) * value(divisor) + value(rest) - Int(is_negative) * place(rest.size)
       == value(old rest)
 
@@ -147,15 +144,11 @@ fn divide_once(edit rest: [u64], divisor: [u64]) -> u64 {
 
   borrow = limbs.subtract_multiple(edit rest[..size], divisor, guess)
   spec lower = value(rest[..size])
-  prove guess * value(divisor) + lower + (rest[size] - borrow) * place(size) == value(old rest)
   var is_negative = rest[size] < borrow
   rest[size] = rest[size] -% borrow
   prove value(rest) == lower + rest[size] * place(size)
   prove rest[size] == (old rest)[size] - borrow + Int(is_negative) * (1 << 64)
-  prove value(rest) - Int(is_negative) * place(rest.size)
-    == lower + ((old rest)[size] - borrow) * place(size)
   while is_negative {
-    invariant value(old rest) < (guess + 1) * value(divisor)
     invariant guess * value(divisor) + value(rest) - Int(is_negative) * place(rest.size)
       == value(old rest)
 

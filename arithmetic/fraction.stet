@@ -52,8 +52,6 @@ pub proof fn power_of_two(count: Int) {
   if count > 0 { power_of_two(count - 1) }
 }
 
-pub proof fn compare_is_mirrored(x: Fraction, y: Fraction) { claim x.compare(y) == -y.compare(x) }
-
 pub proof fn compare_chains(x: Fraction, y: Fraction, z: Fraction) {
   claim if x.compare(y) <= 0 and y.compare(z) <= 0 {
     x.compare(z) == min(x.compare(y), y.compare(z))
@@ -62,13 +60,6 @@ pub proof fn compare_chains(x: Fraction, y: Fraction, z: Fraction) {
   claim if x.compare(y) >= 0 and y.compare(z) >= 0 {
     x.compare(z) == max(x.compare(y), y.compare(z))
   }
-
-  (first, second) = (x.top * y.bottom - y.top * x.bottom, y.top * z.bottom - z.top * y.bottom)
-  across = x.top * z.bottom - z.top * x.bottom
-  prove across * y.bottom == first * z.bottom + second * x.bottom
-  keeps_sign(first, z.bottom)
-  keeps_sign(second, x.bottom)
-  keeps_sign(across, y.bottom)
 }
 
 pub proof fn keeps_sign(number: Int, factor: Int) {
@@ -81,12 +72,6 @@ pub proof fn powers_keep_order(x: Fraction, y: Fraction, base: Int, count: Int) 
   require base >= 1
 
   claim x.times_power(base, count).compare(y.times_power(base, count)) == x.compare(y)
-
-  (a, b) = (x.times_power(base, count), y.times_power(base, count))
-  (difference, factor) =
-    (x.top * y.bottom - y.top * x.bottom, base.power(count) * base.power(-count))
-  prove a.top * b.bottom - b.top * a.bottom == difference * factor
-  keeps_sign(difference, factor)
 }
 
 // base^m * base^n is base^(m + n), whatever their signs.
@@ -106,20 +91,6 @@ proof fn power_of_three(base: Int, a: Int, b: Int, c: Int) {
 
   power_of_sum(base, max(a, 0), max(b, 0))
   power_of_sum(base, max(a, 0) + max(b, 0), max(c, 0))
-  prove base.power(a) == base.power(max(a, 0))
-    and base.power(b) == base.power(max(b, 0))
-    and base.power(c) == base.power(max(c, 0))
-}
-
-// Whole numbers of one unit are in the order of those numbers.
-pub proof fn same_unit(x: Fraction, m: Int, n: Int, base: Int, exponent: Int) {
-  require 0 <= m < n, base >= 1
-
-  claim x.compare(scaled(m, base, exponent)) > 0 or x.compare(scaled(n, base, exponent)) < 0
-
-  powers_keep_order(whole(m), whole(n), base, exponent)
-  prove whole(m).compare(whole(n)) < 0
-  compare_chains(x, scaled(m, base, exponent), scaled(n, base, exponent))
 }
 
 // A number can be counted in a smaller unit.
@@ -132,11 +103,7 @@ pub proof fn smaller_unit(x: Fraction, m: Int, base: Int, exponent: Int, places:
   (fine, coarse) =
     (scaled(m * base.power(places), base, exponent - places), scaled(m, base, exponent))
   signed_powers_add(base, places, exponent - places)
-  prove base.power(places) * base.power(exponent - places) * base.power(-exponent)
-    == base.power(places - exponent) * base.power(exponent)
   prove fine.top * coarse.bottom == coarse.top * fine.bottom
-  prove fine.compare(coarse) == 0
-  compare_chains(x, fine, coarse)
 }
 
 pub proof fn finer_bits(x: Fraction, m: Int, exponent: Int, places: Int) {
@@ -152,16 +119,12 @@ pub proof fn halves(x: Fraction, m: Int, exponent: Int) {
   require m >= 0
 
   claim x.versus(2 * m, exponent - 1) == x.versus(m, exponent)
-
-  finer_bits(x, m, exponent, 1)
 }
 
 pub proof fn versus_falls(x: Fraction, m: Int, n: Int, exponent: Int) {
   require 0 <= m <= n
 
   claim m == n or x.versus(m, exponent) > 0 or x.versus(n, exponent) < 0
-
-  if m < n { same_unit(x, m, n, 2, exponent) }
 }
 
 pub proof fn higher_power_is_larger(x: Fraction, low: Int, high: Int) {
@@ -170,16 +133,6 @@ pub proof fn higher_power_is_larger(x: Fraction, low: Int, high: Int) {
   claim low == high or x.versus(1, low) > 0 or x.versus(1, high) < 0
 
   finer_bits(x, 1, high, high - low)
-  pow2_grows(1, max(high - low, 1))
-  versus_falls(x, 1, pow2(high - low), low)
-}
-
-pub proof fn versus_zero(x: Fraction, exponent: Int) {
-  claim x.versus(0, exponent) == Int(x.top > 0)
-
-  prove scaled(0, 2, exponent).top == 0
-
-  keeps_sign(x.top, scaled(0, 2, exponent).bottom)
 }
 
 // Numbers with the same unit compare as their significands do.
@@ -188,8 +141,6 @@ pub proof fn compare_same_unit(m: Int, n: Int, base: Int, exponent: Int) {
 
   claim scaled(m, base, exponent).compare(scaled(n, base, exponent))
     == if m < n { -1 } else { Int(m > n) }
-
-  powers_keep_order(whole(m), whole(n), base, exponent)
 }
 
 pub proof fn signed_shifts_add(m: Int, n: Int) {
@@ -200,7 +151,6 @@ pub proof fn signed_shifts_add(m: Int, n: Int) {
     Int(2).power(count) == pow2(count) and Int(2).power(-count) == pow2(-count)
   } by {
     power_of_two(count)
-    power_of_two(-count)
   }
 }
 
@@ -212,12 +162,6 @@ pub proof fn powers_add(x: Fraction, base: Int, m: Int, n: Int) {
   claim twice.compare(once) == 0
 
   signed_powers_add(base, m, n)
-  multiply_both_sides(
-    base.power(m) * base.power(n) * base.power(-m - n),
-    base.power(-m) * base.power(-n) * base.power(m + n),
-    x.top * x.bottom,
-  )
-  prove twice.top * once.bottom == once.top * twice.bottom
 }
 
 // A power of two can move to the other side of a comparison.

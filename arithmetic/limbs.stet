@@ -182,8 +182,6 @@ pub fn is_less(a: [u64], b: [u64]) -> Bool {
   for i in reverse 0..a.size {
     invariant value(a) - value(b) == value(a[..i]) - value(b[..i])
 
-    proof top_limb_decides(a[..i + 1], b[..i + 1])
-    proof top_limb_decides(b[..i + 1], a[..i + 1])
     if a[i] != b[i] { return a[i] < b[i] }
   }
 
@@ -197,7 +195,6 @@ pub inline fn bits_from(high: u64, low: u64, offset: Int) -> u64 {
   claim result == high % pow2(offset) * pow2(64 - offset) + low / pow2(offset) by {
     pow2_is_shift(offset)
     pow2_is_shift(64 - offset)
-    cases offset
   }
 
   if offset == 0 { return low }

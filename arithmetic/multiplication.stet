@@ -27,7 +27,6 @@ fn fill(edit product: [u64], long: [u64], short: [u64]) {
   if short.size < karatsuba_size {
     for i, factor in short {
       invariant every j in i + long.size..product.size { product[j] == 0 }
-      invariant value(product) == value(long) * value(short[..i])
 
       spec before = product
       product[i + long.size] = limbs.add_multiple(edit product[i..i + long.size], long, factor)
@@ -47,11 +46,9 @@ fn fill(edit product: [u64], long: [u64], short: [u64]) {
       (value(long[..half]), value(long[half..]), value(short[..half]), value(short[half..]))
     fill(edit product[..2 * half], long[..half], short[..half])
     fill(edit product[2 * half..], long[half..], short[half..])
-    prove value(product[..2 * half]) == a * c and value(product[2 * half..]) == b * d
     var cross = multiply(sum_of_halves(long, half), sum_of_halves(short, half))
     prove value(cross) == a * c + b * d + a * d + b * c and a * d >= 0 and b * c >= 0
     _ = limbs.subtract(edit cross, product[..2 * half])
-    prove value(cross) == b * d + a * d + b * c
     _ = limbs.subtract(edit cross, product[2 * half..])
     while cross.last() == 0 {
       invariant value(cross) == a * d + b * c
@@ -68,7 +65,6 @@ fn fill(edit product: [u64], long: [u64], short: [u64]) {
       limbs.place_of_sum(half, half)
       prove value(product)
         == a * c + b * d * place(half) * place(half) + (a * d + b * c) * place(half)
-      prove value(long) * value(short) == (a + b * place(half)) * (c + d * place(half))
     }
   }
 }

@@ -42,11 +42,7 @@ pub inline fn Nat.new(word: u64) -> Nat {
 pub fn Nat.from_limbs(take words: List<u64>) -> Nat {
   claim result.value() == limbs.value(old words)
 
-  while words.last() == 0 {
-    invariant limbs.value(words) == limbs.value(old words)
-
-    _ = words.pop()
-  }
+  while words.last() == 0 { _ = words.pop() }
 
   if words.size <= 1 { Nat(words.first() else 0) } else { Nat { word: [0], long: words } }
 }
@@ -62,7 +58,6 @@ pub inline fn Nat.limbs(self) -> [u64] {
 pub inline fn Nat.to_u64(self) -> u64? {
   claim if result is some(word) { word == @value() } else { @value() >= 1 << 64 }
 
-  proof limbs.longer_is_larger([u64.max_value()], @long)
   if @long.is_empty() { @word[0] } else { none }
 }
 
@@ -199,7 +194,6 @@ pub fn Nat.divided_by(self, divisor: Nat) -> (Nat, Nat) {
   shift = (-divisor.bit_width()).floor_mod(64)
   var rest = take @shifted(shift).long
   spec unpadded = rest
-  prove limbs.value(rest) == @value() * pow2(shift)
   rest.grow_to(@long.size + 1, 0)
   proof limbs.zeros_on_top(rest, unpadded.size)
 
@@ -210,8 +204,6 @@ pub fn Nat.divided_by(self, divisor: Nat) -> (Nat, Nat) {
   quotient = division.divide(edit rest, normal.long)
   spec remainder = @value() - limbs.value(quotient) * divisor.value()
   prove limbs.value(rest) == remainder * pow2(shift)
-  prove 0 <= remainder < divisor.value()
-  proof index_splits(remainder, 0, pow2(shift))
   (Nat.from_limbs(quotient), Nat.from_limbs(rest).shifted(-shift))
 }
 
@@ -275,7 +267,6 @@ fn with_spare_limb(number: [u64], size: Int) -> List<u64> {
 
   var padded = List.filled(size + 1, u64(0))
   padded[..number.size].copy_from(number)
-  proof limbs.zeros_on_top(padded, number.size)
   padded
 }
 
@@ -283,8 +274,6 @@ fn with_spare_limb(number: [u64], size: Int) -> List<u64> {
 pub proof fn equality_is_by_value(a: Nat, b: Nat) {
   claim (a == b) == (a.value() == b.value())
 
-  limbs.longer_is_larger([u64.max_value()], a.long)
-  limbs.longer_is_larger([u64.max_value()], b.long)
   limbs.longer_is_larger(a.long, b.long)
   limbs.longer_is_larger(b.long, a.long)
   if a.value() == b.value() { limbs.equal_values_have_equal_limbs(a.long, b.long) }

@@ -53,8 +53,6 @@ fn splitting_powers(radix: u64, size: Int) -> List<Nat> {
 
   var powers: List<Nat> = [Nat(radix)]
   for level in 0..top_level(size) {
-    invariant powers.size == level + 1 and are_splitting_powers(powers, radix)
-
     proof power_of_sum(radix, 1 << level, 1 << level)
     powers.push(powers[level].times(powers[level]))
   }
@@ -73,11 +71,7 @@ fn joined(digits: [u64], radix: u64, powers: [Nat]) -> Nat {
 
   if digits.size <= short_size {
     var number = Nat(0)
-    for _at, digit in digits {
-      invariant number.value() == number_of(digits[.._at], radix)
-
-      number = number.times_word(radix, digit)
-    }
+    for digit in digits { number = number.times_word(radix, digit) }
 
     return number
   }
@@ -107,10 +101,8 @@ fn split(edit digits: [u64], take number: Nat, radix: u64, powers: [Nat]) {
         == whole
       invariant rest.value() < Int(radix).power(i) and are_digits(digits[i..], radix)
 
-      spec (done, before) = (digits[i + 1..], rest.value())
       (rest, digits[i]) = rest.divided_by_word(radix)
       proof digit_in_front(digits[i..], radix, rest.value(), i)
-      prove digits[i..][1..] == done and rest.value() * radix + digits[i] == before
     }
 
     return
@@ -119,11 +111,8 @@ fn split(edit digits: [u64], take number: Nat, radix: u64, powers: [Nat]) {
   level = top_level(digits.size)
   cut = digits.size - (1 << level)
   (high, low) = number.divided_by(powers[level])
-  spec (upper, lower) = (high.value(), low.value())
   proof power_of_sum(radix, cut, 1 << level)
-  proof fraction.keeps_sign(Int(radix).power(cut) - upper, Int(radix).power(1 << level))
   split(edit digits[..cut], high, radix, powers)
   split(edit digits[cut..], low, radix, powers)
-  prove number_of(digits[..cut], radix) == upper and number_of(digits[cut..], radix) == lower
   proof split_digits(digits, radix, cut)
 }

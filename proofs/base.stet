@@ -14,7 +14,6 @@ proof fn power_of_power_of_two(count: Int, times: Int) {
   claim pow2(count).power(times) == pow2(count * times)
 
   fraction.power_of_two(count)
-  fraction.power_of_two(count * times)
   power_of_power(2, count, times)
 }
 
@@ -36,8 +35,6 @@ proof fn square_is_sound(a: Estimate, square: Int) {
   claim square >= 1 << 62 and next.leading == square and next.is_sound(1 << 62)
   claim Estimate { ..next, leading: 2 * square, exponent: next.exponent - 1 }.is_sound(1 << 62)
 
-  binary.word_is_64_bits()
-  product_grows(1 << 63, 1 << 63, a.leading, a.leading)
   approximation.product_is_sound(a, a, 1 << 62)
   approximation.cut_is_sound(a.times(a), 64, 1 << 62)
   approximation.padding_is_sound(next, 1 << 62)
@@ -51,8 +48,6 @@ proof fn estimate_gives_logarithm(a: Estimate) {
 
   power = fraction.scaled(1, a.base, a.count)
   approximation.at_most_double(a, 1 << 62)
-  pow2_is_shift(63)
-  pow2_is_shift(65)
   fraction.finer_bits(power, 1, a.exponent + 63, 63)
   fraction.finer_bits(power, 1, a.exponent + 65, 65)
   fraction.versus_falls(power, 1 << 63, a.leading, a.exponent)
@@ -71,9 +66,6 @@ proof fn versus_power_of_two(radix: Int, count: Int, bits: Int) {
     == if left < right { -1 } else { Int(left > right) }
 
   fraction.power_of_two(bits)
-  fraction.power_of_two(-bits)
-  (x, y) = (fraction.scaled(1, radix, count), fraction.scaled(1, 2, bits))
-  prove x.top * y.bottom == left and y.top * x.bottom == right
 }
 
 // The logarithm of radix^count * 2^bits, if neither is negative.
@@ -99,15 +91,11 @@ proof fn logarithm_of_product(
   prove logarithm >= 0
   power_of_product(radix.power(count), pow2(bits), scale)
   power_of_power(radix, count, scale)
-  power_of_power(radix, scale, count)
-  power_of_power_of_two(bits, scale)
-  power_of_power_of_two(logarithm, count)
   power_of_power_of_two(logarithm + slack, count)
   power_grows_with_base(pow2(logarithm), radix.power(scale), count)
   power_grows_with_base(radix.power(scale), pow2(logarithm + slack), count)
   pow2_of_sum(low, bits * scale)
   pow2_of_sum(high, bits * scale)
-  mul_monotonic(pow2(low), radix.power(count * scale), pow2(bits * scale))
   mul_monotonic(radix.power(count * scale), pow2(high), pow2(bits * scale))
 }
 
@@ -115,10 +103,6 @@ proof fn power_grows_strictly(low: Int, high: Int, count: Int) {
   require 1 <= low < high, count >= 1
 
   claim low.power(count) < high.power(count)
-
-  power_grows_with_base(low, high, count - 1)
-  mul_monotonic(low.power(count - 1), high.power(count - 1), low)
-  fraction.keeps_sign(high - low, high.power(count - 1))
 }
 
 // Numbers are in the order of their logarithms.
@@ -160,7 +144,6 @@ proof fn logarithm_decides(
   (up, down, more, fewer) = (max(count, 0), max(-count, 0), max(bits, 0), max(-bits, 0))
   (left, right) = (radix.power(up) * pow2(fewer), radix.power(down) * pow2(more))
   versus_power_of_two(radix, count, bits)
-  prove left == radix.power(count) * pow2(-bits) and right == radix.power(-count) * pow2(bits)
   logarithm_of_product(radix, logarithm, slack, scale, up, fewer)
   logarithm_of_product(radix, logarithm, slack, scale, down, more)
   (left_low, right_low) = (logarithm * up + fewer * scale, logarithm * down + more * scale)

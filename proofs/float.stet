@@ -41,7 +41,6 @@ pub proof fn past_is_between(
 
   fraction.halves(size, significand, exponent)
   fraction.halves(size, significand + 1, exponent)
-  fraction.versus_falls(size, 2 * significand, 2 * significand + 1, exponent - 1)
   fraction.versus_falls(size, 2 * significand + 1, 2 * significand + 2, exponent - 1)
 }
 
@@ -84,7 +83,6 @@ proof fn finishing_rounds(
 
   claim rounded.is_rounding_of(size, format, sign, rounding)
 
-  prove rules.rounds_past(size, kept, last, sign, rounding) == is_raised
   if not is_raised {
     if kept > 0 { reached_is_past(format, size, kept, last, sign, rounding) }
   } else if kept + 1 < pow2(format.precision) {
@@ -110,9 +108,6 @@ pub proof fn zero_is_exact(size: Fraction, lowest: Int, sign: Sign, rounding: Ro
   require size.top == 0
 
   claim size.versus(0, lowest) == 0 and not rules.rounds_past(size, 0, lowest, sign, rounding)
-
-  fraction.versus_zero(size, lowest)
-  past_is_between(size, 0, lowest, sign, rounding)
 }
 
 proof fn too_small(size: Fraction, lowest: Int) {
@@ -120,7 +115,6 @@ proof fn too_small(size: Fraction, lowest: Int) {
 
   claim is_cut(size, 0, lowest, :below_half)
 
-  fraction.versus_zero(size, lowest)
   fraction.higher_power_is_larger(size, lowest - 1, lowest)
 }
 
@@ -137,9 +131,6 @@ proof fn top_bit(significand: Int, width: Int, exponent: Int) {
   fraction.finer_bits(size, 1, exponent + width - 1, width - 1)
   fraction.finer_bits(size, 1, exponent + width, width)
   fraction.compare_same_unit(significand, pow2(width - 1), 2, exponent)
-  fraction.compare_same_unit(significand, pow2(width), 2, exponent)
-  fraction.compare_same_unit(significand, 0, 2, exponent)
-  fraction.versus_zero(size, exponent)
 }
 
 // Padding a significand with zeros drops nothing.
@@ -150,7 +141,6 @@ proof fn padding_cuts(significand: Int, exponent: Int, zeros: Int) {
 
   claim is_cut(size, kept, exponent - zeros, :nothing)
 
-  fraction.compare_same_unit(significand, significand, 2, exponent)
   fraction.finer_bits(size, significand, exponent, zeros)
   fraction.versus_falls(size, kept, kept + 1, exponent - zeros)
   fraction.halves(size, kept, exponent - zeros)
@@ -169,13 +159,10 @@ proof fn shifting_cuts(significand: Int, exponent: Int, extra: Int) {
   claim is_cut(size, kept, exponent + extra, dropped)
 
   bits.dividing_twice(significand, half, 2)
-  prove significand == kept * pow2(extra) + significand / half % 2 * half + significand % half
   fraction.finer_bits(size, kept, exponent + extra, extra)
   fraction.finer_bits(size, kept + 1, exponent + extra, extra)
   fraction.finer_bits(size, 2 * kept + 1, exponent + extra - 1, extra - 1)
   fraction.compare_same_unit(significand, kept * pow2(extra), 2, exponent)
-  fraction.compare_same_unit(significand, (kept + 1) * pow2(extra), 2, exponent)
-  fraction.compare_same_unit(significand, (2 * kept + 1) * half, 2, exponent)
 }
 
 // Values are in the order of their exponents, and then of their significands.
@@ -190,9 +177,7 @@ proof fn later_is_larger(format: Format, size: Fraction, a: (Int, Int), b: (Int,
 
   fine = b.0 * pow2(b.1 - a.1)
   fraction.finer_bits(size, b.0, b.1, b.1 - a.1)
-  if a.1 < b.1 { mul_monotonic(2, pow2(b.1 - a.1), b.0) }
   fraction.versus_falls(size, a.0 + 1, fine, a.1)
-  fraction.versus_falls(size, a.0, fine, a.1)
 }
 
 // A number that rounds past a value rounds past all those before it.
@@ -246,7 +231,6 @@ proof fn past_just_those_before(
     )
   } else if rounded.value.magnitude is :finite(significand, exponent) {
     own = (significand.value(), exponent)
-    prove format.has_value(own.0, own.1)
     past_all_before(format, size, own, other, sign, rounding)
     if own.0 > 0 {
       past_all_before(format, size, other, format.previous(own.0, own.1), sign, rounding)
@@ -323,7 +307,6 @@ pub proof fn no_value_is_skipped(
     if not rounded.did_overflow and rounded.value.magnitude is :finite(m, e) {
       own = (m.value(), e)
       landed = fraction.scaled(own.0, 2, e)
-      fraction.compare_same_unit(own.0, own.0, 2, e)
       nat.equality_is_by_value(m, n)
       past_is_between(size, own.0, e, sign, rounding)
       if is_before(theirs, own) { later_is_larger(other.format, landed, theirs, own) }
@@ -357,9 +340,6 @@ proof fn alike_round_past_alike(
 
   claim rules.rounds_past(x, m, e, sign, rounding) == rules.rounds_past(y, m, e, sign, rounding)
   claim x.versus(m, e) == y.versus(m, e)
-
-  prove x.versus(m + 1, e) == y.versus(m + 1, e)
-    and x.versus(2 * m + 1, e - 1) == y.versus(2 * m + 1, e - 1)
 }
 
 pub proof fn alike_round_alike(
@@ -374,15 +354,6 @@ pub proof fn alike_round_alike(
 
   claim rounded.is_rounding_of(x, format, sign, rounding)
 
-  alike_round_past_alike(
-    format,
-    x,
-    y,
-    pow2(format.precision) - 1,
-    format.highest_exponent(),
-    sign,
-    rounding,
-  )
   if rounded.value.magnitude is :finite(significand, exponent) {
     alike_round_past_alike(format, x, y, significand.value(), exponent, sign, rounding)
     before = format.previous(significand.value(), exponent)
@@ -396,14 +367,6 @@ pub proof fn equals_are_alike(format: Format, x: Fraction, y: Fraction) {
   require x.compare(y) == 0
 
   claim are_alike(format, x, y)
-
-  prove every m in 0..pow2(format.precision + 1) {
-    every e in format.lowest_exponent() - 1..format.highest_exponent() + 1 {
-      x.versus(m, e) == y.versus(m, e)
-    }
-  } by {
-    fraction.compare_chains(x, y, fraction.scaled(m, 2, e))
-  }
 }
 
 // A floor with more bits than the precision decides how a number compares with m * 2^e.
@@ -436,7 +399,6 @@ proof fn floor_decides(
   } else {
     fraction.finer_bits(x, steps, last, last - e)
     mul_monotonic(2, pow2(last - e), steps)
-    fraction.versus_falls(x, m, steps * pow2(last - e), e)
   }
 }
 
@@ -456,14 +418,10 @@ pub proof fn one_bit_stands_for_the_rest(
   claim are_alike(format, x, y)
 
   fraction.finer_bits(x, 1, last + format.precision, format.precision)
-  if steps < pow2(format.precision) {
-    fraction.versus_falls(x, steps + 1, pow2(format.precision), last)
-  }
 
   fraction.halves(y, steps, last)
   fraction.halves(y, steps + 1, last)
   fraction.compare_same_unit(significand, 2 * steps, 2, last - 1)
-  fraction.compare_same_unit(significand, 2 * steps + 2, 2, last - 1)
   prove every m in 0..pow2(format.precision + 1) {
     every e in format.lowest_exponent() - 1..format.highest_exponent() + 1 {
       x.versus(m, e) == y.versus(m, e)
@@ -492,11 +450,8 @@ proof fn far_out_decides(format: Format, x: Fraction, is_above: Bool, m: Int, e:
   if is_above {
     fraction.higher_power_is_larger(x, e + format.precision + 1, format.max_exponent + 2)
     fraction.finer_bits(x, 1, e + format.precision + 1, format.precision + 1)
-    fraction.versus_falls(x, m, pow2(format.precision + 1), e)
   } else {
-    fraction.versus_zero(x, e)
     fraction.higher_power_is_larger(x, format.lowest_exponent() - 1, e)
-    if m > 0 { fraction.versus_falls(x, 1, m, e) }
   }
 }
 
@@ -510,7 +465,6 @@ pub proof fn far_out_are_alike(format: Format, x: Fraction, y: Fraction, is_abov
       }
     } by {
       far_out_decides(format, x, is_above, m, e)
-      far_out_decides(format, y, is_above, m, e)
     }
   }
 }

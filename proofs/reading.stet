@@ -15,7 +15,6 @@ proof fn prefix_brackets(digits: Digits, prefix: Prefix, exponent: Int) {
   unit = radix.power(prefix.digits_left)
   fraction.smaller_unit(all, first, radix, count, prefix.digits_left)
   fraction.smaller_unit(all, first + 1, radix, count, prefix.digits_left)
-  fraction.compare_same_unit(digits.value(), first * unit, radix, exponent)
   fraction.compare_same_unit(digits.value(), (first + 1) * unit, radix, exponent)
 }
 
@@ -33,12 +32,6 @@ proof fn factor_moves_bound(factor: Int, twos: Int, radix: Int, count: Int, boun
   fraction.power_of_two(twos)
   prove doubled == fraction.scaled(1, radix, count).times_power(2, twos)
   fraction.versus_doubled(fraction.scaled(1, radix, count), twos, 1, bound + twos)
-  fraction.compare_same_unit(factor, pow2(twos), radix, count)
-  fraction.compare_chains(
-    fraction.scaled(factor, radix, count),
-    doubled,
-    fraction.scaled(1, 2, bound + twos),
-  )
 }
 
 // Bounds on the power of the radix that follows a prefix become bounds on the whole number.
@@ -58,16 +51,6 @@ proof fn estimate_is_close(number: Exact, first: Prefix, width: Int, power_bits:
   prefix_brackets(number.digits, first, number.exponent)
   factor_moves_bound(leading, width - 1, radix, count, power_bits - 1)
   factor_moves_bound(leading + 1, width, radix, count, power_bits + 2)
-  fraction.compare_chains(
-    all,
-    fraction.scaled(leading, radix, count),
-    fraction.scaled(1, 2, power_bits + width - 2),
-  )
-  fraction.compare_chains(
-    all,
-    fraction.scaled(leading + 1, radix, count),
-    fraction.scaled(1, 2, power_bits + width + 2),
-  )
   fraction.versus_doubled(all, number.twos, 1, estimate - 1)
   fraction.versus_doubled(all, number.twos, 1, estimate + 3)
 }
@@ -90,11 +73,8 @@ proof fn prefix_decides(number: Exact, prefix: Prefix, steps: Int, shift: Int) {
   }
 
   all = fraction.scaled(number.digits.value(), radix, number.exponent)
-  bound = fraction.scaled(steps, 2, -shift - number.twos)
   prefix_brackets(number.digits, prefix, number.exponent)
   fraction.versus_doubled(all, number.twos, steps, -shift)
-  fraction.compare_chains(all, fraction.scaled(prefix.number.value(), radix, count), bound)
-  fraction.compare_chains(all, fraction.scaled(prefix.number.value() + 1, radix, count), bound)
 }
 
 // Whether two exponents are the same, or both so far out on one side that no digits bring them
@@ -118,10 +98,7 @@ pub proof fn limit_is_harmless(
 
   claim float.are_alike(format, x, y) and x.times_power(2, 0) == x and y.times_power(2, 0) == y
 
-  if number == 0 {
-    prove x.compare(y) == 0
-    float.equals_are_alike(format, x, y)
-  } else if exponent != limited {
+  if number > 0 and exponent != limited {
     far_exponent_is_far_out(format, number, size, radix, exponent)
     far_exponent_is_far_out(format, number, size, radix, limited)
     float.far_out_are_alike(format, x, y, exponent > 0)
@@ -156,7 +133,6 @@ proof fn far_exponent_is_far_out(
   (power, of_two) = (fraction.scaled(1, radix, count), fraction.scaled(1, 2, count))
   power_grows_with_base(2, radix, count.abs())
   prove if exponent > 0 { power.compare(of_two) >= 0 } else { power.compare(of_two) <= 0 }
-  fraction.compare_chains(x, power, of_two)
   if exponent > 0 {
     fraction.higher_power_is_larger(x, format.max_exponent + 2, count)
   } else {
@@ -184,16 +160,10 @@ pub proof fn limit_of_twos_is_harmless(
 
   claim float.are_alike(format, x, y)
 
-  if number == 0 {
-    prove x.compare(y) == 0
-    float.equals_are_alike(format, x, y)
-  } else if twos != limited {
+  if number > 0 and twos != limited {
     power_grows_with_exponent(radix, places, size)
     power_grows_with_base(radix, 16, size)
     power_of_power(2, 4, size)
-    prove plain.top == number
-      and plain.bottom == radix.power(places)
-      and radix.power(size) <= Int(2).power(4 * size)
     far_twos_are_far_out(format, plain, 4 * size, twos)
     far_twos_are_far_out(format, plain, 4 * size, limited)
     float.far_out_are_alike(format, x, y, twos > 0)
@@ -206,14 +176,12 @@ proof fn far_twos_are_far_out(format: Format, x: Fraction, width: Int, twos: Int
 
   claim float.is_far_out(format, x.times_power(2, twos), twos > 0)
 
-  mul_monotonic(1, x.top, Int(2).power(width))
-  mul_monotonic(1, x.bottom, Int(2).power(width))
   prove x.versus(1, -width) >= 0 and x.versus(1, width) < 0 and x.times_power(2, twos).top > 0
+
   if twos > 0 {
     fraction.versus_doubled(x, twos, 1, format.max_exponent + 2)
     fraction.higher_power_is_larger(x, format.max_exponent + 2 - twos, -width)
   } else {
-    fraction.versus_doubled(x, twos, 1, format.lowest_exponent() - 1)
     fraction.higher_power_is_larger(x, width, format.lowest_exponent() - 1 - twos)
   }
 }

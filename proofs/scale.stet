@@ -21,25 +21,13 @@ spec fn raised(a: Estimate, has_bit: Bool) -> Estimate {
   if has_bit { a.times(a).times(factor) } else { a.times(a) }
 }
 
-proof fn odd_times_odd(a: Int, b: Int) {
-  require a >= 1, b >= 1
-
-  claim a * b >= 1 and if a % 2 == 1 and b % 2 == 1 { a * b % 2 == 1 }
-
-  prove a * b == 2 * (a / 2 * b) + a % 2 * b
-}
-
 proof fn raising_stays_on_track(a: Estimate, has_bit: Bool, parts: Int) {
   require is_on_track(a, parts), a.count < parts
 
   claim is_on_track(raised(a, has_bit), parts)
 
-  factor = Estimate { base: a.base, count: 1, leading: a.base, exponent: 0, cuts: 0 }
   approximation.exact_is_sound(a.base, 1, 0, parts)
   approximation.product_is_sound(a, a, parts)
-  approximation.product_is_sound(a.times(a), factor, parts)
-  odd_times_odd(a.leading, a.leading)
-  odd_times_odd(a.leading * a.leading, a.base)
 }
 
 proof fn cutting_stays_on_track(a: Estimate, places: Int, parts: Int) {
@@ -51,7 +39,6 @@ proof fn cutting_stays_on_track(a: Estimate, places: Int, parts: Int) {
   claim is_on_track(a.cut(places), parts)
 
   approximation.cut_is_sound(a, places, parts)
-  bits.dividing_twice(a.leading, 2, pow2(places - 1))
 }
 
 // Whole numbers compare with a multiple of a power of two as they would without fractions.
@@ -93,12 +80,7 @@ proof fn product_is_bracketed(power: Power, odd: Int, count: Int, number: Int) {
   claim approximation.is_bracketed(scaled(number, odd, count), low, error, power.dropped)
   claim (error == 0) == (power.error == 0)
 
-  unit = pow2(power.dropped)
   versus_whole(number, odd, count, low, power.dropped)
-  versus_whole(number, odd, count, low + error, power.dropped)
-  fraction.keeps_sign(power.error, number)
-  fraction.keeps_sign(odd.power(count) - power.leading.value() * unit, number)
-  fraction.keeps_sign(odd.power(count) - (power.leading.value() + power.error) * unit, number)
 }
 
 // Whether dividing by either end of the power's error gives this quotient.
@@ -126,7 +108,6 @@ proof fn versus_quotient(number: Int, odd: Int, count: Int, m: Int, shift: Int, 
   fraction.power_of_two(-shift)
   difference = number * pow2(shift) - m * odd.power(count) * pow2(-shift)
   prove x.top * y.bottom - y.top * x.bottom == difference
-  prove (left - right) * pow2(-shift) == difference * pow2(dropped - shift)
   fraction.keeps_sign(left - right, pow2(-shift))
   fraction.keeps_sign(difference, pow2(dropped - shift))
 }
@@ -190,7 +171,6 @@ proof fn twos_moved(number: Int, odd: Int, twos: Int, count: Int, m: Int, shift:
   claim scaled(number, odd * pow2(twos), count).versus(m, -shift)
     == scaled(number, odd, count).versus(m, -shift - twos * count)
 
-  power_of_even(odd, twos, count)
   power_of_even(odd, twos, -count)
   prove scaled(number, odd * pow2(twos), count)
     == scaled(number, odd, count).times_power(2, twos * count)

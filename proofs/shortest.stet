@@ -66,7 +66,6 @@ proof fn ends_decide(interval: Interval, number: Int, unit: Int) {
 
   size = scaled(number, interval.radix, unit)
   fraction.halves(size, 2 * interval.significand + 1, interval.exponent - 1)
-  fraction.halves(size, 2 * interval.significand - 1, interval.exponent - 1)
 }
 
 // The unit and a quarter of the last place, over one denominator.
@@ -97,8 +96,6 @@ proof fn versus_in_whole_numbers(interval: Interval, number: Int, unit: Int, qua
 
   (a, b) = (scaled(number, interval.radix, unit), scaled(quarters, 2, interval.exponent - 2))
   prove a.top * b.bottom == left and b.top * a.bottom == right
-  (c, d) = (scaled(quarters, interval.radix, -unit), scaled(number, 2, 2 - interval.exponent))
-  prove c.top * d.bottom == right and d.top * c.bottom == left
 }
 
 // A larger number is no lower against any point.
@@ -108,10 +105,6 @@ proof fn versus_rises(interval: Interval, small: Int, large: Int, unit: Int, qua
   claim if small < large {
     interval.versus(small, unit, quarters) < 0 or interval.versus(large, unit, quarters) > 0
   }
-
-  versus_in_whole_numbers(interval, small, unit, quarters)
-  versus_in_whole_numbers(interval, large, unit, quarters)
-  fraction.keeps_sign(large - small, interval.unit_size(unit))
 }
 
 proof fn versus_in_smaller_unit(
@@ -129,8 +122,6 @@ proof fn versus_in_smaller_unit(
 
   point = scaled(quarters, 2, interval.exponent - 2)
   fraction.smaller_unit(point, number, interval.radix, unit, places)
-  fraction.compare_is_mirrored(point, scaled(number, interval.radix, unit))
-  fraction.compare_is_mirrored(point, scaled(fine, interval.radix, unit - places))
 }
 
 // In the candidates' unit or any larger one, they say which numbers reach each end.
@@ -203,11 +194,6 @@ proof fn first_candidates(
   versus_in_whole_numbers(interval, above, unit, interval.top())
   versus_in_whole_numbers(interval, above + 1, unit, interval.top())
   fraction.keeps_sign(interval.bottom(), interval.quarter_size(unit))
-  prove low >= 1
-    and (below + 1) * interval.unit_size(unit) < interval.top() * interval.quarter_size(unit)
-  fraction.keeps_sign(above - below, interval.unit_size(unit))
-  fraction.keeps_sign(above - below - 1, interval.unit_size(unit))
-  prove low <= high
   versus_rises(interval, low - 1, below, unit, interval.bottom())
   versus_rises(interval, high, above, unit, interval.top())
 }
@@ -235,7 +221,6 @@ proof fn coarser_are_candidates(finer: Candidates, coarser: Candidates, interval
   candidates_decide(finer, interval, low - 1, 1)
   candidates_decide(finer, interval, high, 1)
   candidates_decide(finer, interval, high + 1, 1)
-  fraction.keeps_sign(high + 1 - (low - 1), radix)
 
   (twice, doubled, before) =
     (8 * interval.significand, coarser.doubled.whole.value(), finer.doubled.whole.value())
@@ -301,15 +286,11 @@ proof fn nothing_is_coarser(
     (candidates.low.value(), candidates.high.value(), rival * radix.power(zeros))
   neighbors_are_close(candidates, interval)
   candidates_decide(candidates, interval, rival, zeros + 1)
-  mul_monotonic(1, radix.power(zeros), found)
-  prove nearest > radix
-  prove rival * radix.power(zeros + 1) == multiple * radix
   if low == high {
     index_splits(rival, 0, radix)
     fraction.keeps_sign(found - rival * radix, radix.power(zeros))
   } else {
     quotient_bound(low - 1, radix, multiple)
-    quotient_bound(high, radix, multiple)
   }
 }
 
@@ -335,7 +316,6 @@ proof fn nothing_is_shorter(
 
   last = candidates.exponent + zeros
   ends_decide(interval, rival.number, rival.exponent)
-  power_grows_with_exponent(radix, 0, size - 1)
   if rival.exponent > last {
     places = rival.exponent - last - 1
     versus_in_smaller_unit(interval, rival.number, rival.exponent, places, interval.bottom())
@@ -347,9 +327,7 @@ proof fn nothing_is_shorter(
     neighbors_are_close(candidates, interval)
     candidates_decide(candidates, interval, power, zeros + 1)
     mul_monotonic(power * radix, found, radix.power(zeros))
-    prove interval.is_low_enough(power, last + 1)
     power_grows_with_exponent(radix, 0, places)
-    mul_monotonic(radix, radix.power(places), power)
     versus_in_smaller_unit(interval, power, last + 1, places, interval.bottom())
     versus_rises(
       interval,

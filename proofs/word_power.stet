@@ -15,7 +15,6 @@ proof fn word_stands_for(power: WordPower, odd: Int, count: Int) {
 
   claim power.stands_for(odd, count)
 
-  bits.word_is_64_bits()
   pow2_of_sum(-64 - power.exponent, 64)
   approximation.exact_is_sound(odd, count, -power.exponent, 1 << 127)
 }
@@ -29,10 +28,7 @@ proof fn quotient_is_reciprocal(odd: Int, zeros: Int, leading: Int, remainder: I
   )
 
   places = 191 - zeros
-  pow2_is_shift(191)
   pow2_of_sum(places, zeros)
-  fractions.keeps_sign(pow2(places) - leading * odd, pow2(zeros))
-  fractions.keeps_sign(pow2(places) - (leading + 1) * odd, pow2(zeros))
   bits.odd_does_not_divide(odd, places, leading)
   approximation.reciprocal_is_sound(odd, leading, places, 1 << 127)
 }
@@ -81,11 +77,9 @@ proof fn point_in_top_word(top: u64, middle: u64, bottom: u64, places: Int, erro
   pow2_is_shift(128)
   pow2_is_shift(places)
   pow2_of_sum(128, places)
-  bits.word_shifts(top, places)
   prove (top & all_ones) == top % pow2(places)
   below = three_words(top & all_ones, middle, bottom)
   division_is_unique(low, pow2(128 + places), top >> places, below)
-  division_is_unique(low + error, pow2(128 + places), top >> places, below + error)
 }
 
 // Whether a product has the same whole part at both ends of the power's error.
@@ -121,10 +115,6 @@ proof fn product_has_floor(
   fractions.finer_bits(size, low, power.exponent, zeros)
   fractions.finer_bits(size, high, power.exponent, zeros)
   factor = number * pow2(zeros)
-  fractions.keeps_sign(error, factor)
-  fractions.keeps_sign(error, number)
-  prove factor * power.leading() == low * pow2(zeros)
-    and factor * power.leading() + factor * error == high * pow2(zeros)
   approximation.floor_of_bracket(
     size,
     factor * power.leading(),

@@ -43,18 +43,6 @@ spec fn is_digit_at(text: [u8], at: Int, radix: Int) -> Bool {
   text.get(at) is some(next) and digit_of(next) < if radix <= 36 { radix } else { 10 }
 }
 
-proof fn decimal_reads_back(text: [u8], at: Int, number: Int) {
-  spec end = at + signed_decimal(number).size
-
-  require number >= 0, has_at(text, at, signed_decimal(number)), not is_digit_at(text, end, 10)
-
-  claim grammar.decimal_at(text, at) == (number, end) and is_digit_at(text, at, 10)
-
-  decimal_back(number)
-  prove every i in at..end { digit_of(text[i]) < 10 }
-  prove grammar.decimal_end(text, at) == end
-}
-
 // The grammar goes through a run one digit at a time.
 proof fn run_passes(text: [u8], radix: Int, start: Progress, digits: [Int]) {
   require radix >= 2, start.count == 0, are_digits(digits, radix)
@@ -76,18 +64,7 @@ proof fn run_passes(text: [u8], radix: Int, start: Progress, digits: [Int]) {
     at = start.at + spelled(front, radix).size
     prove has_at(text, start.at, spelled(front, radix))
       and has_at(text, at, spelled_digit(last, radix, front.size == 0))
-    prove text[at] == spelled_digit(last, radix, front.size == 0)[0]
     run_passes(text, radix, start, front)
-    if radix > 36 { decimal_reads_back(text, at + Int(front.size > 0), last) }
-    before = Progress {
-      at,
-      number: start.number * radix.power(front.size) + number_of(front, radix),
-      count: front.size,
-    }
-
-    prove before.with_digit(radix, last, end) == Progress { at: end, number, count: digits.size }
-    prove grammar.run(text, radix, before)
-      == grammar.run(text, radix, before.with_digit(radix, last, end))
   }
 }
 
@@ -112,10 +89,6 @@ proof fn exponent_reads_back(text: [u8], at: Int, power: Int) {
   require has_at(text, at, signed_decimal(power)), at + signed_decimal(power).size == text.size
 
   claim grammar.integer_at(text, at) == (power, text.size)
-
-  prove text[at] == signed_decimal(power)[0]
-
-  decimal_reads_back(text, at + Int(power < 0), power.abs())
 }
 
 proof fn literal_reads_back(

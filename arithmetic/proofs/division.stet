@@ -18,9 +18,6 @@ proof fn part_fits(rest: [u64], divisor: [u64], low: Int, high: Int) {
   limbs.split(rest[..end], low)
   limbs.place_of_sum(divisor.size, high)
   limbs.place_of_sum(high - low, low)
-  mul_monotonic(value(divisor), place(divisor.size), place(high))
-  prove value(rest[end..]) == 0
-  prove value(rest[low..end]) * place(low) < value(divisor) * place(high - low) * place(low)
 }
 
 // Dividing those limbs makes the quotient known down to limb `low`.
@@ -43,7 +40,6 @@ proof fn part_divided(
   limbs.part_changed(before, after, low, end)
   limbs.split(after, end)
   limbs.split(after[..end], low)
-  mul_monotonic(value(after[low..end]) + 1, divisor, place(low))
 }
 
 // A quotient that's guessed from the limbs at `cut` and above is never too small.
@@ -56,7 +52,6 @@ proof fn guess_is_enough(rest: [u64], divisor: [u64], cut: Int, guess: Int) {
   limbs.split(rest, cut)
   limbs.split(divisor, cut)
   mul_monotonic(value(rest[cut..]) + 1, (guess + 1) * value(divisor[cut..]), place(cut))
-  mul_monotonic(value(divisor[cut..]) * place(cut), value(divisor), guess + 1)
 }
 
 // If the quotient fits, the top limbs of `rest` are at most as many of the divisor's.
@@ -71,9 +66,6 @@ proof fn top_is_no_larger(rest: [u64], divisor: [u64], cut: Int) {
   limbs.split(rest, divisor.size)
   limbs.split(divisor, cut)
   limbs.place_of_sum(cut, size)
-  mul_monotonic(value(divisor), (value(divisor[cut..]) + 1) * place(cut), place(size))
-  prove value(rest[divisor.size..]) * place(divisor.size)
-    < (value(divisor[cut..]) + 1) * place(divisor.size)
 }
 
 proof fn all_ones(number: [u64]) {

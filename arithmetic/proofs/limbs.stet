@@ -21,20 +21,12 @@ pub proof fn longer_is_larger(short: [u64], long: [u64]) {
   if short.size < long.size { place_grows(short.size, long.size - 1) }
 }
 
-proof fn top_limb_decides(a: [u64], b: [u64]) {
-  require a.size == b.size, a.size > 0
-
-  claim if a[a.size - 1] < b[b.size - 1] { value(a) < value(b) }
-}
-
 pub proof fn equal_values_have_equal_limbs(a: [u64], b: [u64]) {
   require a.size == b.size, value(a) == value(b)
 
   claim a == b
 
   if a.size > 0 {
-    top_limb_decides(a, b)
-    top_limb_decides(b, a)
     equal_values_have_equal_limbs(a[..a.size - 1], b[..b.size - 1])
   }
 }
@@ -53,7 +45,6 @@ pub proof fn place_is_power_of_two(index: Int) {
   if index > 0 {
     place_is_power_of_two(index - 1)
     pow2_of_sum(64, 64 * (index - 1))
-    bits.word_is_64_bits()
   }
 }
 
@@ -66,7 +57,6 @@ pub proof fn split(limbs: [u64], at: Int) {
   if at <= last {
     split(limbs[..last], at)
     place_of_sum(last - at, at)
-    prove value(limbs[at..]) == value(limbs[at..last]) + limbs[last] * place(last - at)
   }
 }
 
@@ -78,8 +68,6 @@ pub proof fn part_changed(before: [u64], after: [u64], start: Int, end: Int) {
   claim value(after) - value(before)
     == (value(after[start..end]) - value(before[start..end])) * place(start)
 
-  split(before, end)
-  split(after, end)
   split(before[..end], start)
   split(after[..end], start)
 }
@@ -127,16 +115,8 @@ proof fn from_limb_is_shifted(limbs: [u64], index: Int, offset: Int) {
     bits.low_bits_of_join(value(limbs), 0, -64 * index, offset)
   } else {
     if index <= limbs.size { split(limbs, index) } else { place_grows(limbs.size, index) }
-    prove from_limb(limbs, index) == value(limbs) / place(index) by {
-      division_is_unique(
-        value(limbs),
-        place(index),
-        from_limb(limbs, index),
-        value(limbs[..min(index, limbs.size)]),
-      )
-    }
+    prove from_limb(limbs, index) == value(limbs) / place(index)
 
-    place_is_power_of_two(index)
     pow2_of_sum(64 * index, offset)
     bits.dividing_twice(value(limbs), place(index), pow2(offset))
   }
@@ -152,7 +132,6 @@ pub proof fn bit_of_limb(limbs: [u64], position: Int) {
 
   from_limb_is_shifted(limbs, index, offset)
   from_limb_steps(limbs, index)
-  bits.word_is_64_bits()
   bits.low_bits_of_join(from_limb(limbs, index + 1), limb_at(limbs, index), 64, offset)
   prove pow2(64 - offset) == 2 * pow2(63 - offset)
 }
@@ -166,7 +145,6 @@ pub proof fn bits_below_lowest_limb(limbs: [u64], lowest: Int, count: Int) {
   split(limbs, lowest)
   zeros_on_top(limbs[..lowest], 0)
   place_is_power_of_two(lowest)
-  prove value(limbs) == upper * pow2(64 * lowest)
   rest = count - 64 * lowest
   if rest <= 0 {
     if count >= 0 { bits.low_bits_of_join(upper, 0, 64 * lowest, count) }
@@ -176,13 +154,9 @@ pub proof fn bits_below_lowest_limb(limbs: [u64], lowest: Int, count: Int) {
     index_splits(upper, 0, pow2(64 * lowest))
     prove (value(limbs) % pow2(count) != 0) == (upper % pow2(rest) != 0)
     from_limb_steps(limbs, lowest)
-    bits.word_is_64_bits()
     bits.trailing_zeros_divide(limbs[lowest], rest)
     bits.low_bits_of_join(from_limb(limbs, lowest + 1), limbs[lowest], 64, min(rest, 64))
-    if rest > 64 {
-      pow2_of_sum(64, rest - 64)
-      bits.dividing_twice(upper, pow2(64), pow2(rest - 64))
-    }
+    if rest > 64 { pow2_of_sum(64, rest - 64) }
   }
 }
 
@@ -199,7 +173,6 @@ proof fn shifted_limb_steps(limbs: [u64], index: Int, offset: Int) {
     == shifted_limb(limbs, index, offset) + (1 << 64) * (from_limb(limbs, index + 1) / pow2(offset))
 
   from_limb_steps(limbs, index)
-  from_limb_steps(limbs, index + 1)
   bits.word_is_64_bits()
   above = from_limb(limbs, index + 1)
   bits.low_bits_of_join(above, limb_at(limbs, index), 64, offset)
@@ -254,15 +227,11 @@ pub proof fn spare_limb_is_enough(
   if divisor.size > rest.size { return }
 
   top = divisor.size - 1
-  width_of_limbs(divisor)
   bits.width_compares(value(divisor), width, 64 * top)
   place_is_power_of_two(top)
-  prove width >= 64 * top + 64
   pow2_grows(64 * top + shift, width - 1)
   pow2_of_sum(64 * top, shift)
-  prove place(top) * pow2(shift) <= value(divisor)
   place_of_sum(top, rest.size - divisor.size)
   place_grows(number.size, rest.size - 1)
-  prove value(rest) < place(rest.size - 1) * pow2(shift)
   mul_monotonic(place(top) * pow2(shift), value(divisor), place(rest.size - divisor.size))
 }

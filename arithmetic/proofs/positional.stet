@@ -9,11 +9,7 @@ pub proof fn split_digits(digits: [Int], radix: Int, at: Int) {
       + number_of(digits[at..], radix)
 
   last = digits.size - 1
-  if at <= last {
-    split_digits(digits[..last], radix, at)
-    prove number_of(digits[at..], radix)
-      == number_of(digits[at..last], radix) * radix + digits[last]
-  }
+  if at <= last { split_digits(digits[..last], radix, at) }
 }
 
 pub proof fn digits_are_bounded(digits: [Int], radix: Int) {
@@ -28,11 +24,6 @@ pub proof fn digits_are_bounded(digits: [Int], radix: Int) {
   if digits.size > 0 {
     front = digits[..digits.size - 1]
     digits_are_bounded(front, radix)
-    mul_monotonic(number_of(front, radix) + 1, radix.power(front.size), radix)
-    fraction.keeps_sign(number_of(front, radix), radix)
-    if front.size > 0 and digits[0] != 0 {
-      mul_monotonic(radix.power(front.size - 1), number_of(front, radix), radix)
-    }
   }
 }
 
@@ -40,9 +31,6 @@ pub proof fn zeros_in_front(digits: [Int], radix: Int, count: Int) {
   require 0 <= count <= digits.size, radix >= 1, every i in 0..count { digits[i] == 0 }
 
   claim number_of(digits[count..], radix) == number_of(digits, radix)
-
-  split_digits(digits, radix, count)
-  digits_are_bounded(digits[..count], radix)
 }
 
 // The step of a loop that takes a number's digits from the end, and has `room` places left.
@@ -54,10 +42,6 @@ pub proof fn digit_in_front(digits: [Int], radix: Int, quotient: Int, room: Int)
   claim quotient * radix.power(digits.size) + number_of(digits, radix)
     == before * radix.power(digits.size - 1) + number_of(digits[1..], radix)
   claim if before < radix.power(room + 1) { quotient < radix.power(room) }
-
-  split_digits(digits, radix, 1)
-  prove number_of(digits[..1], radix) == digits[0]
-  fraction.keeps_sign(radix.power(room) - quotient, radix)
 }
 
 // Each digit holds at least one bit less than the radix's width.
@@ -70,9 +54,7 @@ proof fn digits_have_room(number: Int, width: Int, radix: u64, size: Int) {
   claim number < Int(radix).power(size)
 
   each_holds = radix.bit_width() - 1
-  bits.width_of_word(radix)
   power_grows_with_base(pow2(each_holds), radix, size)
-  fraction.power_of_two(each_holds)
   fraction.power_of_two(each_holds * size)
   power_of_power(2, each_holds, size)
   pow2_grows(width, each_holds * size)
