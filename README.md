@@ -70,7 +70,8 @@ Spaces, underscores and prefixes such as `0x` are refused.
 | The same | `inf` or `infinity` | up to 16 | `-inf` |
 
 If several literals have the fewest significant digits, `print` takes the one nearest to the value. It
-writes an exponent only where that's shorter, as in `100`, `1e3`, `0.01` and `1e-3`.
+writes an exponent only where that's shorter, as in `100`, `1e3`, `0.01` and `1e-3`. It never writes a
+power of two, though in radix 4, 8 and 16 that can save a digit, as `3p-1` does beside `1.8`.
 
 ## Cost
 Only as many digits and bits are used as the answer needs, so a long literal usually costs one pass over
@@ -88,20 +89,37 @@ These times are from bench/main.stet and test/large.stet, on one server core.
 The last two grow with about the 1.6th power of their size, so limit the length of text that you don't trust.
 
 ## What's proved, and what's tested
-Proved:
-- Given what was cut off a number, each rounding mode picks the neighbor that its name promises.
-  Working out what was cut off is only tested.
-- The result of `read_numeral` or `format.round` has the format and the sign that it was given. It's
-  infinite exactly when it reports an overflow in a mode that doesn't round it toward zero, and an overflow
-  is always reported as inexact too. `read` hands a finite literal to the same code.
-- Taking a literal apart always ends, and an error's position is within the text or at its end. The
-  parser's own indexes and sums can't panic. Packing the digits that it finds is only tested.
-- The loops that add and subtract big integers, and multiply and divide them by one word, are exact. The
-  shifts, long multiplication and long division around them are only tested.
+Proved, for every format, radix, mode and length:
+- `read` accepts every literal above, and refuses any other text. An error's position is within the text
+  or at its end. Taking a literal apart always ends, and the parser's own indexes and sums can't panic.
+- `read`, `read_numeral`, `format.round` and `round_to` give what rounding the exact value once gives, with
+  its sign. They report an overflow or an inexact result when there is one, and only then.
+- Rounding never moves a number past a value of the format, or away from one that it already is.
+- Whatever `print` returns reads back as the identical value, to nearest with ties to even. So does the
+  answer of `shortest_numeral`, which is the number that `print` writes.
+- No numeral with fewer digits reads back as that value, and nor does a literal with fewer significant
+  digits, unless it has a `p` exponent.
+- Two values of a format that have the same sign and size are identical.
+- A number that's four bits or more outside the format's range is settled from its first word of digits,
+  once they've been collected, and no power of the radix is worked out.
+- `Nat`'s comparison, sums, differences, shifts, products, quotients and tests of bits are exact.
 
-Checked on every call: each value that's made fits its format, in its one representation.
+grammar.stet says what a literal means, and `Rounded.is_rounding_of` in float.stet, with `rounds_past` in
+rounding.stet, says what rounding is. The proofs are only as right as those are. proved.stet has the round
+trip and shortness.
 
-Only tested: that reading is correctly rounded and raises its flags at the right times, that printing
-reads back and is shortest, and the costs. The tests compare the package with a plain model on exact
-fractions, for all values of tiny formats and for generated formats, radixes and near-ties. They also
-compare binary64 with the language's own F64.
+The proofs are about calls that return. Apart from the parser's own code, it's only tested that a call ends
+and doesn't panic.
+
+Checked on every call: each value that's made fits its format, and each numeral's digits fit its radix.
+
+Only tested:
+- That the nearest of several shortest literals is printed, and when an exponent is written.
+- Which problem an error names, and exactly where.
+- That `format.exact` accepts every value that the format holds. What it does return is proved exact.
+- `from_f64`, `to_f64`, the ready-made formats, showing a `Nat`, and the times above.
+
+The tests also check the proved rules, by other means than the claims. They compare the package with a plain
+model on exact fractions, for all values of tiny formats and for generated formats, radixes and near-ties.
+They compare its syntax with a plain reader of the table above, exponents up to 2^50 with powers that are
+bracketed from both sides, and binary64 with the language's own F64.
