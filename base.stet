@@ -22,11 +22,20 @@ pub type Base {
   // exact for a power of two.
   logarithm: Int,
 }
-  claim @twos == u64(@radix).trailing_zeros() and @twos < 64 and @odd_part == u64(@radix) >> @twos
-  claim @odd_part % 2 == 1 and @radix == @odd_part * pow2(@twos)
-  claim @chunk_size >= 1 and @chunk_scale == @radix.power(@chunk_size)
-  claim @logarithm >= 1 << log_places
-  claim is_logarithm(@radix, @logarithm, if @odd_part == 1 { 0 } else { 2 }, pow2(log_places))
+  claim @is_sound()
+
+// It's opaque so that the prover doesn't work it out afresh for each of the common bases.
+spec fn Base.is_sound(self) -> Bool {
+  opaque
+
+  @odd_part % 2 == 1
+    and @twos >= 0
+    and @radix == @odd_part * pow2(@twos)
+    and @chunk_size >= 1
+    and @chunk_scale == @radix.power(@chunk_size)
+    and @logarithm >= 1 << log_places
+    and is_logarithm(@radix, @logarithm, if @odd_part == 1 { 0 } else { 2 }, pow2(log_places))
+}
 
 const common_bases: CommonBases = CommonBases()
 
@@ -40,12 +49,7 @@ fn CommonBases.new() -> CommonBases {
 pub fn Base.new(radix: Radix) -> Base {
   claim result.radix == radix
 
-  if common_bases.all.get(radix - 2) is some(base) {
-    prove base.radix == radix  // Without this step, the proof takes a minute.
-    return base
-  }
-
-  work_out(radix)
+  common_bases.all.get(radix - 2) else work_out(radix)
 }
 
 // Returns log2(radix^count), rounded down. The logarithm may be off by count / 2^56 before that.
