@@ -48,7 +48,8 @@ test "the well-known formats have their well-known limits" {
 
 // Returns a literal's significant digits, without the package's parser.
 fn significant_digits(text: Str, radix: Int) -> List<Int> {
-  mantissa = text.trim_prefix("-").cut(if radix <= 10 { 'e' } else { '@' }).0
+  mark: u8 = if radix <= 16 and text.has('p') { 'p' } else if radix <= 10 { 'e' } else { '@' }
+  mantissa = text.trim_prefix("-").cut(mark).0
   digits = if radix <= 36 {
     mantissa.bytes.filter_map(character => character.to_digit(radix))
   } else {
@@ -93,8 +94,8 @@ test "of two shortest literals that are equally near, the even one is printed" {
   expect print(read("0.25", Format { ..format, precision: 1 }).value) == "0.2"
 }
 
-// NOTES.md has an open question about this.
-test "a power of two isn't printed, even where it would save a digit" {
-  value = read("3p-1", binary64, 16).value
-  expect print(value, 16) == "1.8"
+test "a literal with a power of two doesn't have fewer digits than what's printed" {
+  (text, radix) = each(("3p-1", 16), ("7p4", 8), ("3p1", 4), ("-c.ccccdp-7", 16))
+  printed = print(read(text, binary32, radix).value, radix)
+  expect significant_digits(printed, radix).size == significant_digits(text, radix).size
 }
