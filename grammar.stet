@@ -16,6 +16,34 @@ pub spec fn Written.size(self, radix: Int) -> Fraction {
   fraction.scaled(@number, radix, @exponent - @places).times_power(2, @twos)
 }
 
+// The zeros at either end aren't significant, except that zero itself has one digit.
+pub spec fn Written.significant_digits(self, radix: Int) -> Int {
+  require radix >= 2
+
+  digit_count(cut_zeros(@number, radix).0, radix)
+}
+
+// Returns a number without the zeros at its end, and how many there were.
+pub spec fn cut_zeros(number: Int, radix: Int) -> (Int, Int) {
+  require number >= 0, radix >= 2
+  decreases number
+
+  claim 0 <= result.0 <= number and result.1 >= 0 and result.0 * radix.power(result.1) == number
+
+  if number == 0 or number % radix != 0 { return (number, 0) }
+  (rest, zeros) = cut_zeros(number / radix, radix)
+  (rest, zeros + 1)
+}
+
+pub spec fn digit_count(number: Int, radix: Int) -> Int {
+  require number >= 0, radix >= 2
+  decreases number
+
+  claim result >= 1 and number < radix.power(result)
+
+  if number < radix { 1 } else { digit_count(number / radix, radix) + 1 }
+}
+
 // Returns none if the text isn't a literal.
 pub spec fn meaning(text: [u8], radix: Int) -> Meaning? {
   opaque

@@ -64,34 +64,19 @@ pub fn printed_value_reads_back(value: Float, radix: Radix) -> Bool {
   shortest_numeral_reads_back(value, radix) and back.value == value
 }
 
-// No literal reads back as the value if it stands for the same number as a numeral with fewer
-// digits. Every literal with fewer significant digits does, unless it has a `p` exponent.
-pub fn no_shorter_literal_reads_back(value: Float, text: Str, other: Numeral) -> Bool {
-  claim if grammar.meaning(text, other.radix) is some(:finite(written))
-      and written.sign == other.sign
-      and written.size(other.radix).compare(other.size()) == 0 {
-    result
-  }
+// No literal reads back as the value if it has fewer significant digits than what's printed.
+pub fn no_shorter_literal_reads_back(value: Float, radix: Radix, text: Str) -> ProofOnly<Bool> {
+  claim result
 
-  numeral = shortest_numeral(value, other.radix) else return true
-  if not (0 < other.digits.size < numeral.digits.size) { return true }
-
-  back = read(text, value.format, other.radix) catch _ { return false }
-  _again = read_numeral(other, value.format)
-  proof if grammar.meaning(text, other.radix) is some(:finite(written))
-      and written.sign == other.sign
-      and written.size(other.radix).compare(other.size()) == 0 {
-    equal_numbers_read_alike(
-      back,
-      _again,
-      written.size(other.radix),
-      other.size(),
-      value.format,
-      other.sign,
-    )
-  }
-
-  no_shorter_numeral_reads_back(value, other) and back.value != value
+  _printed = print(value, radix)
+  _back = read(text, value.format, radix) catch _ { return proof_only(true) }
+  proof_only(
+    if grammar.meaning(_printed, radix) is some(:finite(ours))
+        and grammar.meaning(text, radix) is some(:finite(theirs))
+        and theirs.significant_digits(radix) < ours.significant_digits(radix) {
+      _back.value != value
+    }
+  )
 }
 
 proof fn equal_numbers_read_alike(

@@ -152,3 +152,21 @@ test "what's printed is a literal by the table, and the model rounds it to the v
     expect meaning(print(roomy.infinity(value.sign), radix), radix) == :infinity(value.sign)
   }
 }
+
+test "no literal that the table allows is shorter than what's printed, and reads back" (seed: u64) {
+  var rng = random.new(seed)
+  for radix in [2, 4, 8, 16, rng.between(2, 40), samples.pick(edit rng, samples.radixes)] {
+    value = samples.value(edit rng, samples.format(edit rng))
+    :number(printed, _) = (try meaning(print(value, radix), radix)) else panic("it's finite")
+    first = try printed.digits.find_where(digit => digit != 0)
+    last = try printed.digits.find_last_where(digit => digit != 0)
+    if first == last { continue }
+
+    // A higher power of two only moves the digits by whole places.
+    for twos in 0..radix.bit_width() - 1 {
+      if twos == 0 or meaning("1p{twos}", radix) is some(:number(_, power)) and power == twos {
+        expect model.neighbors_that_read_back(value, radix, last - first, twos).is_empty()
+      }
+    }
+  }
+}

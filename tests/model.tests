@@ -106,9 +106,15 @@ pub fn Fraction.distance(self, other: Fraction) -> Fraction {
 
 // Returns the numbers of at most `count` significant digits that are next to a value on each side,
 // if they read back as it. Reading keeps numbers in order, so if they don't, none farther off does.
-pub fn neighbors_that_read_back(value: Float, radix: Int, count: Int) -> List<Fraction> {
+// Each number's digits are multiplied by 2^twos.
+pub fn neighbors_that_read_back(
+  value: Float,
+  radix: Int,
+  count: Int,
+  twos: Int = 0,
+) -> List<Fraction> {
   (significand, exponent) = finite_part(value) else panic("the value is finite")
-  exact = whole(significand).times_power(2, exponent)
+  exact = whole(significand).times_power(2, exponent - twos)
 
   // Find the place of the value's first digit.
   bits = significand.bit_length() + exponent
@@ -119,6 +125,6 @@ pub fn neighbors_that_read_back(value: Float, radix: Int, count: Int) -> List<Fr
   last_place = place - count + 1
   below = exact.times_power(radix, -last_place).floor()
   [below, below.add(nat(1))]
-    .map(digits => whole(digits).times_power(radix, last_place))
+    .map(digits => whole(digits).times_power(radix, last_place).times_power(2, twos))
     .filter(near => round(value.format, value.sign, near, :half_even).finite == finite_part(value))
 }
