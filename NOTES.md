@@ -1,10 +1,6 @@
 # Notes
 
 ## Open questions about the spec
-- **Does a literal with a `p` exponent count as a string with fewer digits?** In radix 4, 8 and 16
-  it can have one digit fewer than what's printed: 1.5 prints as `1.8` in radix 16, and `3p-1` reads
-  back as it too. `print` never writes a `p`, so it's the shortest of the literals that have none.
-  If they do count, rule 4 is broken in those three radixes, and `print` has to write them.
 - **Is NaN wanted?** The spec lists subnormals, signed zeros and infinities, and no NaN, so there is
   none: `nan` isn't a literal, and a NaN from the machine is refused.
 - **What is "even" at a precision of one bit,** where every normal significand is 1? A tie between
@@ -24,6 +20,7 @@
 ## Other rules
 - Of two shortest literals that are equally near a value, the one whose digits make an even number
   is printed.
+- With a `p` exponent, the digits that are printed make an odd whole number, so they have no point.
 - Zeros that only hold a place aren't significant digits, so `65500` has three.
 - A literal that spells an infinity is exact, and isn't an overflow.
 - A number too small for the format is only reported as inexact. There's no flag for underflow.

@@ -16,7 +16,7 @@ fn main() {
 
   Console.print("{tenth.is_inexact} {tenth.did_overflow}")  // true false
   Console.print(print(tenth.value))  // 0.1
-  Console.print(print(tenth.value, radix: 16))  // 0.199999a
+  Console.print(print(tenth.value, radix: 16))  // cccccdp-27
 
   tiny = Format { precision: 4, min_exponent: -6, max_exponent: 7 }
   Console.print(print(read("1000", tiny).value))  // inf
@@ -70,8 +70,9 @@ Spaces, underscores and prefixes such as `0x` are refused.
 | The same | `inf` or `infinity` | up to 16 | `-inf` |
 
 If several literals have the fewest significant digits, `print` takes the one nearest to the value. It
-writes an exponent only where that's shorter, as in `100`, `1e3`, `0.01` and `1e-3`. It never writes a
-power of two, though in radix 4, 8 and 16 that can save a digit, as `3p-1` does beside `1.8`.
+writes a power of the radix only where that's shorter, as in `100`, `1e3`, `0.01` and `1e-3`. It writes a
+power of two only where that saves a significant digit, which it can in radix 4, 8 and 16. So in radix 16,
+1.5 is `3p-1` and 17 is `11`. `shortest_numeral` gives the digits that need no power of two.
 
 ## Cost
 Only as many digits and bits are used as the answer needs, so a long literal usually costs one pass over
@@ -96,17 +97,17 @@ Proved, for every format, radix, mode and length:
   its sign. They report an overflow or an inexact result when there is one, and only then.
 - Rounding never moves a number past a value of the format, or away from one that it already is.
 - Whatever `print` returns reads back as the identical value, to nearest with ties to even. So does the
-  answer of `shortest_numeral`, which is the number that `print` writes.
-- No numeral with fewer digits reads back as that value, and nor does a literal with fewer significant
-  digits, unless it has a `p` exponent.
+  answer of `shortest_numeral`.
+- No literal with fewer significant digits than `print` wrote reads back as that value, and no numeral with
+  fewer digits than `shortest_numeral` gave.
 - Two values of a format that have the same sign and size are identical.
 - A number that's four bits or more outside the format's range is settled from its first word of digits,
   once they've been collected, and no power of the radix is worked out.
 - `Nat`'s comparison, sums, differences, shifts, products, quotients and tests of bits are exact.
 
-grammar.stet says what a literal means, and `Rounded.is_rounding_of` in float.stet, with `rounds_past` in
-rounding.stet, says what rounding is. The proofs are only as right as those are. proved.stet has the round
-trip and shortness.
+grammar.stet says what a literal means and which of its digits are significant. `Rounded.is_rounding_of` in
+float.stet, with `rounds_past` in rounding.stet, says what rounding is. The proofs are only as right as those
+are. proved.stet has the round trip and shortness.
 
 The proofs are about calls that return. Apart from the parser's own code, it's only tested that a call ends
 and doesn't panic.

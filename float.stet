@@ -111,6 +111,12 @@ internal spec fn Float.is_exactly(self, size: Fraction) -> Bool {
   @magnitude is :finite(significand, exponent) and size.versus(significand.value(), exponent) == 0
 }
 
+// Whether this is finite, and a number of this size rounds to it, to nearest with ties to even.
+internal spec fn Float.is_nearest_to(self, size: Fraction) -> Bool {
+  @magnitude is :finite(significand, exponent)
+    and @format.rounds_to(size, significand.value(), exponent, @sign, :half_even)
+}
+
 // Whether this is an infinity or its format's largest value.
 internal spec fn Float.is_at_limit(self) -> Bool {
   :finite(significand, exponent) = @magnitude else return true

@@ -50,6 +50,8 @@ pub spec fn meaning(text: [u8], radix: Int) -> Meaning? {
 
   require radix >= 2
 
+  claim if result is some(:finite(written)) { written.twos == 0 or radix is 2 | 4 | 8 | 16 }
+
   (sign, start) = sign_at(text, 0)
   if is_infinity(text[start..], radix) { return :infinite(sign) }
 

@@ -48,20 +48,13 @@ pub fn printed_value_reads_back(value: Float, radix: Radix) -> Bool {
 
   text = print(value, radix)
   back = read(text, value.format, radix) catch _ { return false }
-  numeral = shortest_numeral(value, radix) else return back.value == value
-  _again = read_numeral(numeral, value.format)
   proof if grammar.meaning(text, radix) is some(:finite(written)) {
-    equal_numbers_read_alike(
-      back,
-      _again,
-      written.size(radix),
-      numeral.size(),
-      value.format,
-      value.sign,
-    )
+    size = written.size(radix)
+    expected = Rounded { value, is_inexact: not value.is_exactly(size), did_overflow: false }
+    float.one_result_is_right(back, expected, size, value.format, value.sign, :half_even)
   }
 
-  shortest_numeral_reads_back(value, radix) and back.value == value
+  back.value == value
 }
 
 // No literal reads back as the value if it has fewer significant digits than what's printed.
@@ -77,23 +70,4 @@ pub fn no_shorter_literal_reads_back(value: Float, radix: Radix, text: Str) -> P
       _back.value != value
     }
   )
-}
-
-proof fn equal_numbers_read_alike(
-  a: Rounded,
-  b: Rounded,
-  x: Fraction,
-  y: Fraction,
-  format: Format,
-  sign: Sign,
-) {
-  require x.compare(y) == 0
-  require a.is_rounding_of(x, format, sign, :half_even),
-    b.is_rounding_of(y, format, sign, :half_even)
-
-  claim a == b
-
-  float.equals_are_alike(format, x, y)
-  float.alike_round_alike(b, x, y, format, sign, :half_even)  // So `b` is a rounding of x too.
-  float.one_result_is_right(a, b, x, format, sign, :half_even)
 }

@@ -2,17 +2,22 @@
 
 pub module
 
+part proofs/radix_float
+
 import ./arithmetic/fraction
 import ./arithmetic/nat
+import ./arithmetic/positional
 import ./base
 import ./float
 import ./grammar
+import ./grammar { Written }
 import ./machine
 import ./numeral as numerals
 import ./parser
 import ./reading
 import ./rounding as rules
 import ./shortest
+import ./syntax
 import ./writer
 
 // A natural number of any size, such as a significand.
@@ -62,20 +67,76 @@ pub fn read(text: Str, format: Format, radix: Radix = 10, rounding: Round = :hal
 }
 
 // Returns a literal with the fewest significant digits that `read` turns back into this value,
-// given the same format and radix, and rounding to nearest with ties to even. It never has a `p`
-// exponent, even where that would save a digit.
+// given the same format and radix, and rounding to nearest with ties to even. It has a `p` exponent
+// only where that saves a digit.
 pub fn print(value: Float, radix: Radix = 10) -> Text {
   claim match (value.magnitude, grammar.meaning(result, radix)) {
     (:finite(_, _), some(:finite(written))) => written.sign == value.sign
-      and written.twos == 0
-      and shortest_numeral(value, radix) is some(numeral)
-      and written.size(radix).compare(numeral.size()) == 0
+      and value.is_nearest_to(written.size(radix))
+      and (value.is_exactly(written.size(radix))
+        or shortest_numeral(value, radix) is some(numeral)
+          and written.size(radix).compare(numeral.size()) == 0)
     (:infinite, some(:infinite(sign))) => sign == value.sign
     else => false
   }
 
+  claim every rival: Written {
+    if grammar.meaning(result, radix) is some(:finite(written))
+        and (rival.twos == 0 or radix is 2 | 4 | 8 | 16)
+        and rival.significant_digits(radix) < written.significant_digits(radix) {
+      not value.is_nearest_to(rival.size(radix))
+    }
+  }
+
   numeral = shortest_numeral(value, radix) else return writer.infinity(value.sign, radix)
-  writer.finite(numeral)
+
+  // A power of two can line the bits up with the digits, as "3p-1" does beside "1.8" in radix 16.
+  if syntax.allows_p(radix) and value.magnitude is :finite(significand, exponent) {
+    odd = shortest.find_with_twos(significand, exponent, base.Base(radix))
+    prove every rival: Written {
+      if rival.significant_digits(radix) < odd.digits.size {
+        not value.is_nearest_to(rival.size(radix))
+      }
+    } by {
+      same = as_twos(rival, radix)
+      power_grows_with_exponent(radix, rival.significant_digits(radix), odd.digits.size - 1)
+      float.equals_have_same_nearest(
+        value,
+        rival.size(radix),
+        fraction.scaled(same.number, 2, same.exponent),
+      )
+      float.nearest_is_close(value, fraction.scaled(same.number, 2, same.exponent))
+    }
+
+    if odd.digits.size < numeral.digits.size {
+      proof float.nearest_is_close(
+        value,
+        fraction.scaled(positional.number_of(odd.digits, radix), 2, odd.twos),
+      )
+      return writer.with_twos(value.sign, odd.digits, radix, odd.twos)
+    }
+  }
+
+  prove every rival: Written {
+    if rival.twos == 0 and rival.significant_digits(radix) < numeral.digits.size {
+      not value.is_nearest_to(rival.size(radix))
+    }
+  } by {
+    same = as_numeral(rival, radix)
+    power_grows_with_exponent(radix, rival.significant_digits(radix), numeral.digits.size - 1)
+    float.equals_have_same_nearest(
+      value,
+      rival.size(radix),
+      fraction.scaled(same.number, radix, same.exponent),
+    )
+  }
+
+  text = writer.finite(numeral)
+  proof if grammar.meaning(text, radix) is some(:finite(written)) {
+    float.equals_have_same_nearest(value, written.size(radix), numeral.size())
+  }
+
+  text
 }
 
 // Rounds a numeral's exact value to the format.

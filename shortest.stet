@@ -5,6 +5,7 @@
 // it still holds one.
 part proofs/shortest
 
+import ./arithmetic/bits
 import ./arithmetic/fraction
 import ./arithmetic/fraction { Fraction, scaled }
 import ./arithmetic/nat
@@ -19,6 +20,9 @@ import ./scale { Floor, Scale }
 
 // The number digits * radix^exponent. The last digit isn't zero, unless the number is.
 pub data Shortest { digits: List<Int>, exponent: Int }
+
+// The number digits * 2^twos.
+pub data WithTwos { digits: List<Int>, twos: Int }
 
 // Any other number * radix^exponent, which a claim compares with the shortest.
 pub spec data Rival { number: Int, exponent: Int } where number >= 0
@@ -111,6 +115,59 @@ pub fn find(format: Format, significand: Nat, exponent: Int, base: Base) -> Shor
   }
 
   Shortest { digits, exponent: last_place }
+}
+
+// Returns the fewest digits that read back as a value when they're multiplied by a power of two.
+// Those are the digits of the value's odd part, so they're exact.
+pub fn find_with_twos(significand: Nat, exponent: Int, base: Base) -> WithTwos {
+  claim significand.value() > 0 or result.digits.size == 1
+  claim result.digits.size >= 1
+    and are_digits(result.digits, base.radix)
+    and number_of(result.digits, base.radix) >= 0
+    and scaled(number_of(result.digits, base.radix), 2, result.twos)
+        .versus(significand.value(), exponent)
+      == 0
+
+  claim every rival: Rival {
+    if result.digits.size > 1 and rival.number < base.radix.power(result.digits.size - 1) {
+      not is_within_last_place(
+        scaled(rival.number, 2, rival.exponent),
+        significand.value(),
+        exponent,
+      )
+    }
+  }
+
+  if significand.is_zero() { return WithTwos { digits: [0], twos: exponent } }
+
+  zeros = significand.trailing_zeros()
+  odd = significand.shifted(-zeros)
+  digits = digits_of(odd, base)
+  prove zeros >= 0
+    and significand.value() % pow2(zeros) == 0
+    and significand.value() % pow2(zeros + 1) != 0
+  proof bits.dividing_twice(significand.value(), pow2(zeros), 2)
+  prove odd.value() % 2 == 1 and odd.value() * pow2(zeros) == significand.value()
+  proof positional.digits_are_bounded(digits, base.radix)
+  proof fraction.finer_bits(
+    scaled(odd.value(), 2, exponent + zeros),
+    odd.value(),
+    exponent + zeros,
+    zeros,
+  )
+  prove every rival: Rival {
+    if rival.number < odd.value() {
+      not is_within_last_place(
+        scaled(rival.number, 2, rival.exponent),
+        significand.value(),
+        exponent,
+      )
+    }
+  } by {
+    odd_part_is_least(odd.value(), zeros, exponent, rival)
+  }
+
+  WithTwos { digits, twos: exponent + zeros }
 }
 
 fn Candidates.new(format: Format, significand: Nat, exponent: Int, base: Base) -> Candidates {

@@ -24,9 +24,11 @@ pub fn finite(numeral: Numeral) -> Text {
     and written.sign == numeral.sign
     and written.twos == 0
     and written.size(numeral.radix).compare(numeral.size()) == 0
+    and written.significant_digits(numeral.radix) <= numeral.digits.size
 
   Numeral { sign, radix, digits, exponent } = numeral
   whole_digits = digits.size + exponent
+  proof no_digit_is_added(digits, radix, 0)
   var out = ""
   out.reserve(digits.size + 8)  // That's usually enough for the sign, the point and the exponent.
   out.add(prefix(sign))
@@ -34,22 +36,41 @@ pub fn finite(numeral: Numeral) -> Text {
     add_digits(edit out, digits, radix, 1)
     out.push(if syntax.allows_e(radix) { 'e' } else { '@' })
     out.add_int(whole_digits - 1)
-    proof literal_reads_back(out, sign, digits, radix, 1, whole_digits - 1)
+    proof literal_reads_back(out, sign, digits, radix, 1, :radix(whole_digits - 1))
   } else if exponent > 0 {
     padded = digits + List.filled(exponent, 0)
     add_digits(edit out, padded, radix, whole_digits)
-    proof literal_reads_back(out, sign, padded, radix, whole_digits, none)
+    proof literal_reads_back(out, sign, padded, radix, whole_digits, :nothing)
     proof zeros_behind(digits, padded, radix)
+    proof no_digit_is_added(digits, radix, exponent)
   } else if whole_digits <= 0 {
     padded = List.filled(1 - whole_digits, 0) + digits
     add_digits(edit out, padded, radix, 1)
-    proof literal_reads_back(out, sign, padded, radix, 1, none)
+    proof literal_reads_back(out, sign, padded, radix, 1, :nothing)
     proof positional.zeros_in_front(padded, radix, 1 - whole_digits)
   } else {
     add_digits(edit out, digits, radix, whole_digits)
-    proof literal_reads_back(out, sign, digits, radix, whole_digits, none)
+    proof literal_reads_back(out, sign, digits, radix, whole_digits, :nothing)
   }
 
+  out
+}
+
+// Writes digits * 2^twos.
+pub fn with_twos(sign: Sign, digits: [Int], radix: Int, twos: Int) -> Text {
+  proved require syntax.allows_p(radix), digits.size > 0, are_digits(digits, radix)
+
+  claim grammar.meaning(result, radix) is some(:finite(written))
+    and written.sign == sign
+    and written.size(radix) == fraction.scaled(number_of(digits, radix), 2, twos)
+    and written.significant_digits(radix) <= digits.size
+
+  var out: Text = prefix(sign)
+  add_digits(edit out, digits, radix, digits.size)
+  out.push('p')
+  out.add_int(twos)
+  proof literal_reads_back(out, sign, digits, radix, digits.size, :two(twos))
+  proof no_digit_is_added(digits, radix, 0)
   out
 }
 

@@ -101,11 +101,24 @@ pub inline fn Nat.has_bit(self, position: Int) -> Bool {
 pub inline fn Nat.has_bits_below(self, count: Int) -> Bool {
   claim result == (@value() % pow2(count) != 0)
 
-  proof if @word[0] != 0 { bits.trailing_zeros_divide(@word[0], count) }
-  if @to_u64() is some(word) { return word != 0 and word.trailing_zeros() < count }
+  not @is_zero() and @trailing_zeros() < count
+}
+
+// The number of bits below the lowest 1.
+pub inline fn Nat.trailing_zeros(self) -> Int {
+  require not @is_zero()
+
+  claim every count: Int { (result < count) == (@value() % pow2(count) != 0) } by {
+    if @word[0] != 0 {
+      bits.trailing_zeros_divide(@word[0], count)
+    } else if @long.find_where(limb => limb != 0) is some(at) {
+      limbs.bits_below_lowest_limb(@long, at, count)
+    }
+  }
+
+  if @to_u64() is some(word) { return word.trailing_zeros() }
   lowest = @long.find_where(limb => limb != 0) else panic("the top limb isn't zero")
-  proof limbs.bits_below_lowest_limb(@long, lowest, count)
-  64 * lowest + @long[lowest].trailing_zeros() < count
+  64 * lowest + @long[lowest].trailing_zeros()
 }
 
 pub inline fn Nat.is_less(self, other: Nat) -> Bool {

@@ -40,6 +40,9 @@ test "bits are found" (a: Limbs, position: u8) {
   expect x.has_bit(position) == x.big().has_bit(position)
   expect x.has_bits_below(position) == not x.big().low_bits(position).is_zero()
   expect x.to_u64() == x.big().to_u64()
+  if not x.is_zero() {
+    expect x.big().has_bit(x.trailing_zeros()) and x.big().low_bits(x.trailing_zeros()).is_zero()
+  }
 }
 
 test "a shift that leaves nothing takes no memory" {

@@ -468,3 +468,50 @@ pub proof fn far_out_are_alike(format: Format, x: Fraction, y: Fraction, is_abov
     }
   }
 }
+
+pub proof fn equals_have_same_nearest(value: Float, x: Fraction, y: Fraction) {
+  require x.compare(y) == 0
+
+  claim value.is_nearest_to(x) == value.is_nearest_to(y)
+
+  equals_are_alike(value.format, x, y)
+  if value.magnitude is :finite(significand, exponent) {
+    alike_round_past_alike(
+      value.format,
+      x,
+      y,
+      significand.value(),
+      exponent,
+      value.sign,
+      :half_even,
+    )
+    before = value.format.previous(significand.value(), exponent)
+    if significand.value() > 0 {
+      alike_round_past_alike(value.format, x, y, before.0, before.1, value.sign, :half_even)
+    }
+  }
+}
+
+// A value is nearest to itself, and only to numbers that are less than its last place away.
+pub proof fn nearest_is_close(value: Float, size: Fraction) {
+  claim if value.is_exactly(size) { value.is_nearest_to(size) }
+  claim if value.is_nearest_to(size) and value.magnitude is :finite(significand, exponent) {
+    size.versus(significand.value() + 1, exponent) < 0
+      and (significand.value() == 0 or size.versus(significand.value() - 1, exponent) > 0)
+  }
+
+  if value.magnitude is :finite(significand, exponent) {
+    steps = significand.value()
+    past_is_between(size, steps, exponent, value.sign, :half_even)
+    if steps > 0 {
+      if value.is_exactly(size) {
+        reached_is_past(value.format, size, steps, exponent, value.sign, :half_even)
+      }
+
+      before = value.format.previous(steps, exponent)
+      past_is_between(size, before.0, before.1, value.sign, :half_even)
+      fraction.halves(size, steps - 1, exponent)
+      fraction.versus_falls(size, 2 * steps - 2, 2 * steps - 1, exponent - 1)
+    }
+  }
+}

@@ -29,9 +29,15 @@ spec fn spelled_sign(sign: Sign) -> [u8] {
   if sign == :minus { ['-'] } else { [] }
 }
 
-spec fn spelled_exponent(exponent: Int?, radix: Int) -> [u8] {
-  power = exponent else return []
-  (if radix <= 10 { ['e'] } else { ['@'] }) + signed_decimal(power)
+// What a literal's exponent is a power of.
+spec type Power = nothing | radix(Int) | two(Int)
+
+spec fn spelled_exponent(exponent: Power, radix: Int) -> [u8] {
+  match exponent {
+    :nothing => []
+    :radix(power) => (if radix <= 10 { ['e'] } else { ['@'] }) + signed_decimal(power)
+    :two(power) => ['p'] + signed_decimal(power)
+  }
 }
 
 // Whether `part` is in the text at this position.
@@ -97,9 +103,10 @@ proof fn literal_reads_back(
   digits: [Int],
   radix: Int,
   whole_digits: Int,
-  exponent: Int?,
+  exponent: Power,
 ) {
   require radix >= 2, are_digits(digits, radix), 1 <= whole_digits <= digits.size
+  require exponent is not :two(_) or radix is 2 | 4 | 8 | 16
   require text
     == spelled_sign(sign)
       + mantissa(digits, radix, whole_digits)
@@ -108,8 +115,13 @@ proof fn literal_reads_back(
   spec (number, places) = (number_of(digits, radix), digits.size - whole_digits)
 
   claim number >= 0
-    and grammar.meaning(text, radix)
-      == :finite(Written { sign, number, places, exponent: exponent else 0 })
+    and grammar.meaning(text, radix) == :finite(Written {
+      sign,
+      number,
+      places,
+      exponent: if exponent is :radix(power) { power } else { 0 },
+      twos: if exponent is :two(power) { power } else { 0 },
+    })
 
   (whole, rest) = (digits[..whole_digits], digits[whole_digits..])
   start = spelled_sign(sign).size
@@ -133,7 +145,7 @@ proof fn literal_reads_back(
     )
   }
 
-  if exponent is some(power) { exponent_reads_back(text, end + 1, power) }
+  if exponent is :radix(power) | :two(power) { exponent_reads_back(text, end + 1, power) }
 }
 
 // Zeros after a numeral's digits take the place of its exponent.
@@ -143,6 +155,7 @@ proof fn zeros_behind(digits: [Int], padded: [Int], radix: Int) {
   require radix >= 2, are_digits(digits, radix), zeros >= 0, padded[..digits.size] == digits
   require every i in digits.size..padded.size { padded[i] == 0 }
 
+  claim number_of(padded, radix) == number_of(digits, radix) * radix.power(zeros)
   claim number_of(digits, radix) >= 0
     and number_of(padded, radix) >= 0
     and fraction.scaled(number_of(padded, radix), radix, 0)
@@ -152,5 +165,30 @@ proof fn zeros_behind(digits: [Int], padded: [Int], radix: Int) {
   positional.split_digits(padded, radix, digits.size)
   positional.digits_are_bounded(padded[digits.size..], radix)
   positional.digits_are_bounded(digits, radix)
-  prove number_of(padded, radix) == number_of(digits, radix) * radix.power(zeros)
+}
+
+// Zeros after some digits aren't significant.
+proof fn no_digit_is_added(digits: [Int], radix: Int, zeros: Int) {
+  require radix >= 2, digits.size > 0, are_digits(digits, radix), zeros >= 0
+
+  spec number = number_of(digits, radix) * radix.power(zeros)
+
+  claim number >= 0
+    and grammar.digit_count(grammar.cut_zeros(number, radix).0, radix) <= digits.size
+
+  positional.digits_are_bounded(digits, radix)
+  if zeros > 0 {
+    no_digit_is_added(digits, radix, zeros - 1)
+    index_splits(number_of(digits, radix) * radix.power(zeros - 1), 0, radix)
+  } else {
+    count_is_at_most(grammar.cut_zeros(number, radix).0, radix, digits.size)
+  }
+}
+
+proof fn count_is_at_most(number: Int, radix: Int, size: Int) {
+  require radix >= 2, size >= 1, 0 <= number < radix.power(size)
+
+  claim grammar.digit_count(number, radix) <= size
+
+  if number >= radix { count_is_at_most(number / radix, radix, size - 1) }
 }

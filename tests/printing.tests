@@ -26,6 +26,15 @@ test from_decimal {
   "0.333333333333333333", 3 => "0.1"
   "255.5", 16               => "ff.8"
   "1048576", 16             => "1@5"
+  "1.5", 16                 => "3p-1"
+  "-24", 16                 => "-3p3"
+  "17", 16                  => "11"
+  "0.5", 16                 => "0.8"
+  "-0", 16                  => "-0"
+  "0.1", 16                 => "ccccccccccccdp-55"
+  "10", 8                   => "5p1"
+  "6", 4                    => "3p1"
+  "48", 32                  => "1g"
   "3661.5", 60              => "1:1:1.30"
   "60", 60                  => "1:0"
   "3600", 60                => "1@2"
@@ -60,14 +69,22 @@ fn significant_digits(text: Str, radix: Int) -> List<Int> {
   copy digits[first..=digits.find_last_where(digit => digit != 0) else first]
 }
 
-test "what's printed has the shortest numeral's digits, and reads back" (seed: u64) {
+test "what's printed reads back, and has the shortest numeral's digits unless a p saves one" (
+  seed: u64,
+) {
   var rng = random.new(seed)
   for _ in 0..20 {
     value = samples.value(edit rng, samples.format(edit rng))
     radix = samples.pick(edit rng, samples.radixes)
     text = print(value, radix)
     expect read(text, value.format, radix).value == value
-    expect significant_digits(text, radix) == shortest_numeral(value, radix)?.digits
+    digits = (try shortest_numeral(value, radix)).digits
+    if radix <= 16 and text.has('p') {
+      expect significant_digits(text, radix).size == digits.size - 1
+      expect not read(text, value.format, radix).is_inexact
+    } else {
+      expect significant_digits(text, radix) == digits
+    }
   }
 }
 
