@@ -93,44 +93,13 @@ pub fn print(value: Float, radix: Radix = 10) -> Text {
   // A power of two can line the bits up with the digits, as "3p-1" does beside "1.8" in radix 16.
   if syntax.allows_p(radix) and value.magnitude is :finite(significand, exponent) {
     odd = shortest.find_with_twos(significand, exponent, base.Base(radix))
-    prove every rival: Written {
-      if rival.significant_digits(radix) < odd.digits.size {
-        not value.is_nearest_to(rival.size(radix))
-      }
-    } by {
-      same = as_twos(rival, radix)
-      power_grows_with_exponent(radix, rival.significant_digits(radix), odd.digits.size - 1)
-      float.equals_have_same_nearest(
-        value,
-        rival.size(radix),
-        fraction.scaled(same.number, 2, same.exponent),
-      )
-      float.nearest_is_close(value, fraction.scaled(same.number, 2, same.exponent))
-    }
-
+    proof twos_cover_every_literal(value, radix, odd)
     if odd.digits.size < numeral.digits.size {
-      proof float.nearest_is_close(
-        value,
-        fraction.scaled(positional.number_of(odd.digits, radix), 2, odd.twos),
-      )
       return writer.with_twos(value.sign, odd.digits, radix, odd.twos)
     }
   }
 
-  prove every rival: Written {
-    if rival.twos == 0 and rival.significant_digits(radix) < numeral.digits.size {
-      not value.is_nearest_to(rival.size(radix))
-    }
-  } by {
-    same = as_numeral(rival, radix)
-    power_grows_with_exponent(radix, rival.significant_digits(radix), numeral.digits.size - 1)
-    float.equals_have_same_nearest(
-      value,
-      rival.size(radix),
-      fraction.scaled(same.number, radix, same.exponent),
-    )
-  }
-
+  proof numerals_cover_plain_literals(value, radix, numeral.digits.size)
   text = writer.finite(numeral)
   proof if grammar.meaning(text, radix) is some(:finite(written)) {
     float.equals_have_same_nearest(value, written.size(radix), numeral.size())

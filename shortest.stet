@@ -117,26 +117,27 @@ pub fn find(format: Format, significand: Nat, exponent: Int, base: Base) -> Shor
   Shortest { digits, exponent: last_place }
 }
 
+// Whether this is exactly significand * 2^exponent, and nothing with fewer digits comes close.
+pub spec fn WithTwos.is_fewest_for(self, significand: Int, exponent: Int, radix: Int) -> Bool {
+  require significand >= 0
+
+  number = number_of(@digits, radix)
+  @digits.size >= 1
+    and (significand > 0 or @digits.size == 1)
+    and are_digits(@digits, radix)
+    and number >= 0
+    and scaled(number, 2, @twos).versus(significand, exponent) == 0
+    and every rival: Rival {
+      if @digits.size > 1 and rival.number < radix.power(@digits.size - 1) {
+        not is_within_last_place(scaled(rival.number, 2, rival.exponent), significand, exponent)
+      }
+    }
+}
+
 // Returns the fewest digits that read back as a value when they're multiplied by a power of two.
 // Those are the digits of the value's odd part, so they're exact.
 pub fn find_with_twos(significand: Nat, exponent: Int, base: Base) -> WithTwos {
-  claim significand.value() > 0 or result.digits.size == 1
-  claim result.digits.size >= 1
-    and are_digits(result.digits, base.radix)
-    and number_of(result.digits, base.radix) >= 0
-    and scaled(number_of(result.digits, base.radix), 2, result.twos)
-        .versus(significand.value(), exponent)
-      == 0
-
-  claim every rival: Rival {
-    if result.digits.size > 1 and rival.number < base.radix.power(result.digits.size - 1) {
-      not is_within_last_place(
-        scaled(rival.number, 2, rival.exponent),
-        significand.value(),
-        exponent,
-      )
-    }
-  }
+  claim result.is_fewest_for(significand.value(), exponent, base.radix)
 
   if significand.is_zero() { return WithTwos { digits: [0], twos: exponent } }
 
@@ -146,7 +147,6 @@ pub fn find_with_twos(significand: Nat, exponent: Int, base: Base) -> WithTwos {
   prove zeros >= 0
     and significand.value() % pow2(zeros) == 0
     and significand.value() % pow2(zeros + 1) != 0
-  proof bits.dividing_twice(significand.value(), pow2(zeros), 2)
   prove odd.value() % 2 == 1 and odd.value() * pow2(zeros) == significand.value()
   proof positional.digits_are_bounded(digits, base.radix)
   proof fraction.finer_bits(

@@ -473,23 +473,6 @@ pub proof fn equals_have_same_nearest(value: Float, x: Fraction, y: Fraction) {
   require x.compare(y) == 0
 
   claim value.is_nearest_to(x) == value.is_nearest_to(y)
-
-  equals_are_alike(value.format, x, y)
-  if value.magnitude is :finite(significand, exponent) {
-    alike_round_past_alike(
-      value.format,
-      x,
-      y,
-      significand.value(),
-      exponent,
-      value.sign,
-      :half_even,
-    )
-    before = value.format.previous(significand.value(), exponent)
-    if significand.value() > 0 {
-      alike_round_past_alike(value.format, x, y, before.0, before.1, value.sign, :half_even)
-    }
-  }
 }
 
 // A value is nearest to itself, and only to numbers that are less than its last place away.
@@ -504,10 +487,6 @@ pub proof fn nearest_is_close(value: Float, size: Fraction) {
     steps = significand.value()
     past_is_between(size, steps, exponent, value.sign, :half_even)
     if steps > 0 {
-      if value.is_exactly(size) {
-        reached_is_past(value.format, size, steps, exponent, value.sign, :half_even)
-      }
-
       before = value.format.previous(steps, exponent)
       past_is_between(size, before.0, before.1, value.sign, :half_even)
       fraction.halves(size, steps - 1, exponent)

@@ -44,3 +44,45 @@ spec fn as_twos(written: Written, radix: Int) -> shortest.Rival {
   )
   shortest.Rival { number: numeral.number, exponent }
 }
+
+proof fn numerals_cover_plain_literals(value: Float, radix: Int, count: Int) {
+  require radix >= 2
+  require every rival: shortest.Rival {
+    if count > 1 and rival.number < radix.power(count - 1) {
+      not value.is_nearest_to(fraction.scaled(rival.number, radix, rival.exponent))
+    }
+  }
+
+  claim every rival: Written {
+    if rival.twos == 0 and rival.significant_digits(radix) < count {
+      not value.is_nearest_to(rival.size(radix))
+    }
+  } by {
+    same = as_numeral(rival, radix)
+    power_grows_with_exponent(radix, rival.significant_digits(radix), count - 1)
+    float.equals_have_same_nearest(
+      value,
+      rival.size(radix),
+      fraction.scaled(same.number, radix, same.exponent),
+    )
+  }
+}
+
+proof fn twos_cover_every_literal(value: Float, radix: Int, odd: shortest.WithTwos) {
+  require radix is 2 | 4 | 8 | 16
+  require value.magnitude is :finite(significand, exponent)
+    and odd.is_fewest_for(significand.value(), exponent, radix)
+
+  spec size = fraction.scaled(positional.number_of(odd.digits, radix), 2, odd.twos)
+
+  claim value.is_nearest_to(size) by { float.nearest_is_close(value, size) }
+  claim every rival: Written {
+    if rival.significant_digits(radix) < odd.digits.size {
+      not value.is_nearest_to(rival.size(radix))
+    }
+  } by {
+    same = as_twos(rival, radix)
+    power_grows_with_exponent(radix, rival.significant_digits(radix), odd.digits.size - 1)
+    float.nearest_is_close(value, fraction.scaled(same.number, 2, same.exponent))
+  }
+}

@@ -340,7 +340,7 @@ proof fn nothing_is_shorter(
 }
 
 // Whether a number is less than 2^exponent away from significand * 2^exponent.
-pub spec fn is_within_last_place(size: Fraction, significand: Int, exponent: Int) -> Bool {
+spec fn is_within_last_place(size: Fraction, significand: Int, exponent: Int) -> Bool {
   significand > 0
     and size.versus(significand - 1, exponent) > 0
     and size.versus(significand + 1, exponent) < 0
@@ -355,32 +355,26 @@ proof fn odd_part_is_least(odd: Int, zeros: Int, exponent: Int, rival: Rival) {
   claim not is_within_last_place(size, significand, exponent)
 
   places = rival.exponent - exponent
-  mul_monotonic(1, pow2(zeros), odd)
   if places >= 0 {
     fine = rival.number * pow2(places)
     fraction.finer_bits(size, rival.number, rival.exponent, places)
-    prove size.versus(fine, exponent) == 0
     prove fine != significand by {
       if places <= zeros {
         pow2_grows(places, zeros)
-        mul_monotonic(pow2(places), pow2(zeros), odd)
         fraction.keeps_sign(odd - rival.number, pow2(places))
       } else {
         pow2_of_sum(places - zeros, zeros)
         prove rival.number * pow2(places - zeros) == 2 * (rival.number * pow2(places - zeros - 1))
-        fraction.keeps_sign(odd - rival.number * pow2(places - zeros), pow2(zeros))
       }
     }
 
     if fine < significand {
       fraction.versus_falls(size, fine, significand - 1, exponent)
     } else {
-      fraction.versus_falls(size, fine, fine, exponent)
       fraction.versus_falls(size, significand + 1, fine, exponent)
     }
   } else {
     fraction.finer_bits(size, significand - 1, exponent, -places)
-    mul_monotonic(1, pow2(-places), significand - 1)
     fraction.compare_same_unit(rival.number, (significand - 1) * pow2(-places), 2, rival.exponent)
   }
 }

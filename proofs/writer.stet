@@ -179,7 +179,6 @@ proof fn no_digit_is_added(digits: [Int], radix: Int, zeros: Int) {
   positional.digits_are_bounded(digits, radix)
   if zeros > 0 {
     no_digit_is_added(digits, radix, zeros - 1)
-    index_splits(number_of(digits, radix) * radix.power(zeros - 1), 0, radix)
   } else {
     count_is_at_most(grammar.cut_zeros(number, radix).0, radix, digits.size)
   }
