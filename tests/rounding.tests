@@ -32,6 +32,11 @@ test "a value that the format can't hold isn't exact" {
   expect binary16.exact(:plus, Nat(1), each(-25, 16)) is none
 }
 
+test "a number that's too large isn't exact, however high the precision" {
+  format = Format { precision: 1 << 50, min_exponent: 0, max_exponent: 0 }
+  expect format.exact(:plus, Nat(1), 99) is none
+}
+
 test "a value can be rounded to another format" {
   expect binary16.largest(:plus).round_to(binary32).value == binary32.exact(:plus, Nat(65_504), 0)
   expect binary32.largest(:plus).round_to(binary16).did_overflow
