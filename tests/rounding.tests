@@ -1,5 +1,7 @@
-import radix_float { Format, Nat, Sign, binary16, binary32, binary64 }
+import radix_float { Format, Nat, Sign, binary16, binary32, binary64, print, read }
+import random
 import ./model
+import ./samples
 
 test "every small number is rounded as the model rounds it" {
   format = Format { precision: each(1..=3), min_exponent: -1, max_exponent: each(-1, 2) }
@@ -35,6 +37,31 @@ test "a value that the format can't hold isn't exact" {
 test "a number that's too large isn't exact, however high the precision" {
   format = Format { precision: 1 << 50, min_exponent: 0, max_exponent: 0 }
   expect format.exact(:plus, Nat(1), 99) is none
+}
+
+// A full significand of this format needs 128 TiB, so a call that tries to build one fails at once.
+test "a number far out of range builds no significand that its answer doesn't need" (seed: u64) {
+  var rng = random.new(seed)
+  min_exponent = (1 << 49) - rng.below(99)
+  format = Format { precision: 1 << 50, min_exponent, max_exponent: min_exponent + rng.below(99) }
+  wider = Format { precision: 64, min_exponent: -(1 << 50), max_exponent: 1 << 50 }
+  (sign, significand) = (samples.pick(edit rng, Sign.all), Nat(u64(rng.between(1, 1 << 60))))
+  distance = 70 + (rng.below(1 << 48) >> rng.below(48))
+  for exponent in [format.max_exponent + distance, format.lowest_exponent() - distance] {
+    expect format.exact(sign, significand, exponent) is none
+
+    is_too_large = exponent > format.max_exponent
+    value = try wider.exact(sign, significand, exponent)
+    for rounding in Round.all {
+      is_toward_zero = (rounding, sign) is (:down, _) | (:floor, :plus) | (:ceiling, :minus)
+      if is_too_large and is_toward_zero { continue }  // The answer is the largest value.
+
+      rounded = format.round(sign, significand, exponent, rounding)
+      expect rounded.is_inexact and rounded.did_overflow == is_too_large
+      expect value.round_to(format, rounding) == rounded
+      expect read(print(value), format, rounding: rounding) == rounded
+    }
+  }
 }
 
 test "a value can be rounded to another format" {
