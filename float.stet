@@ -185,7 +185,8 @@ pub fn Format.exact(self, sign: Sign, significand: Nat, exponent: Int) -> Float?
       and value.is_exactly(fraction.scaled(significand.value(), 2, exponent))
   }
 
-  rounded = @round(sign, significand, exponent, :down)
+  // In this mode an overflow is an infinity, which takes no memory, unlike the largest value.
+  rounded = @round(sign, significand, exponent, :half_even)
   if rounded.is_inexact { none } else { take rounded.value }
 }
 
