@@ -1,4 +1,4 @@
-import radix_float { InvalidLiteral, Nat, Problem, Radix, Sign, binary16, binary64, read }
+import radix_float { Format, InvalidLiteral, Nat, Problem, Radix, Sign, binary16, binary64, read }
 
 // Returns a literal's value in sixteenths, which has to be exact.
 fn sixteenths(text: Str, radix: Radix) -> Int {
@@ -117,4 +117,10 @@ test "the last of thousands of digits breaks a tie" {
   nearly = "1101221.{"1".repeat(5000)}"
   expect read(nearly, binary16, 3).value == read("1024", binary16).value
   expect read(nearly + "2", binary16, 3).value == read("1025", binary16).value
+}
+
+test "a small subnormal is read, however high the precision" {
+  integers = Format { precision: 1 << 50, min_exponent: (1 << 50) - 1, max_exponent: 1 << 50 }
+  expect read("5.25", integers).value.magnitude == :finite(Nat(5), 0)
+  expect read("0.3", integers).value == integers.zero(:plus)
 }
