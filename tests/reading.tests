@@ -1,4 +1,6 @@
-import radix_float { Format, Nat, Numeral, Sign, binary64, read_numeral }
+import radix_float {
+  Format, Nat, Numeral, Sign, binary64, print, read, read_numeral, shortest_numeral,
+}
 import random
 import ./model
 import ./samples
@@ -68,4 +70,30 @@ test "the most extreme exponents overflow and underflow" {
   expect read_numeral(tiny, binary64, :up).value.magnitude == :finite(Nat(1), -1074)
   expect read_numeral(tiny, binary64).is_inexact and not read_numeral(tiny, binary64).did_overflow
   expect not read_numeral(Numeral { ..huge, digits: [0] }, binary64).is_inexact
+}
+
+// The two formats have the same smallest values. A full significand of the vast one needs 64 TiB,
+// so a call that works to its precision fails at once.
+test "a subnormal costs its own bits, and not its format's precision" (seed: u64) {
+  var rng = random.new(seed)
+  for _ in 0..10 {
+    lowest = rng.between(-700, 700)
+    (modest, vast) = (format_from(lowest, 1000), format_from(lowest, 1 << 49))
+    (radix, rounding) = (samples.pick(edit rng, samples.radixes), samples.pick(edit rng, Round.all))
+    top = lowest + samples.pick(edit rng, [rng.between(-8, 8), rng.between(0, 200)])
+    finer = Format { precision: rng.between(1, 200), min_exponent: top, max_exponent: top }
+    source = samples.value(edit rng, finer)
+    numeral = try shortest_numeral(source, radix)
+
+    rounded = read_numeral(numeral, vast, rounding)
+    expect model.outcome(rounded) == model.read(numeral, modest, rounding)
+    expect read(print(rounded.value, radix), vast, radix).value == rounded.value
+    expect model.outcome(source.round_to(vast, rounding))
+      == model.outcome(source.round_to(modest, rounding))
+  }
+}
+
+fn format_from(lowest_exponent: Int, precision: Int) -> Format {
+  min_exponent = lowest_exponent + precision - 1
+  Format { precision, min_exponent, max_exponent: min_exponent }
 }
