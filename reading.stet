@@ -73,9 +73,12 @@ pub fn round(number: Exact, format: Format, rounding: Round) -> Rounded {
     fraction.higher_power_is_larger(number.size(), format.lowest_exponent() - 4, estimate - 1)
   }
 
-  // This leaves from 1 to 4 bits more than the precision before the point.
-  shift = format.precision + 1 - Int(estimate)
-  width = format.precision + 4
+  // A subnormal only has the bits from its top one down to the format's lowest place.
+  precision = min(format.precision, Int(estimate) + 3 - format.lowest_exponent())
+
+  // This leaves from 1 to 4 bits more than that precision before the point.
+  shift = precision + 1 - Int(estimate)
+  width = precision + 4
 
   // Start with digits that are worth a little more than those bits, and take more while in doubt.
   var chunks = 1 + max(width + 2 - first_width, 0).ceil_div(base.chunk_scale.bit_width() - 1)

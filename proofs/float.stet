@@ -369,7 +369,8 @@ pub proof fn equals_are_alike(format: Format, x: Fraction, y: Fraction) {
   claim are_alike(format, x, y)
 }
 
-// A floor with more bits than the precision decides how a number compares with m * 2^e.
+// A floor decides how a number compares with m * 2^e, if it has more bits than the precision or
+// reaches down to 2^e.
 proof fn floor_decides(
   x: Fraction,
   precision: Int,
@@ -381,7 +382,7 @@ proof fn floor_decides(
 ) {
   require x.has_floor(last, steps, is_exact),
     precision >= 0,
-    steps >= pow2(precision),
+    steps >= pow2(precision) or (steps >= 0 and last <= e),
     0 <= m < pow2(precision + 1)
 
   spec theirs = m * pow2(e - last)
@@ -410,7 +411,8 @@ pub proof fn one_bit_stands_for_the_rest(
   steps: Int,
   is_exact: Bool,
 ) {
-  require x.has_floor(last, steps, is_exact), x.versus(1, last + format.precision) >= 0
+  require steps >= 0, x.has_floor(last, steps, is_exact)
+  require x.versus(1, last + format.precision) >= 0 or last < format.lowest_exponent()
 
   spec significand = 2 * steps + Int(not is_exact)
   spec y = fraction.scaled(significand, 2, last - 1)
