@@ -96,6 +96,7 @@ Proved, for every format, radix, mode and length:
 - `read`, `read_numeral`, `format.round` and `round_to` give what rounding the exact value once gives, with
   its sign. They report an overflow or an inexact result when there is one, and only then.
 - Rounding never moves a number past a value of the format, or away from one that it already is.
+- `format.exact` returns every number that the format holds, unchanged, and refuses any other.
 - Whatever `print` returns reads back as the identical value, to nearest with ties to even. So does the
   answer of `shortest_numeral`.
 - No literal with fewer significant digits than `print` wrote reads back as that value, and no numeral with
@@ -117,7 +118,6 @@ Checked on every call: each value that's made fits its format, and each numeral'
 Only tested:
 - That the nearest of several shortest literals is printed, and when an exponent is written.
 - Which problem an error names, and exactly where.
-- That `format.exact` accepts every value that the format holds. What it does return is proved exact.
 - `from_f64`, `to_f64`, the ready-made formats, showing a `Nat`, and the times above.
 
 The tests also check the proved rules, by other means than the claims. They compare the package with a plain

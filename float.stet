@@ -179,14 +179,24 @@ pub fn Format.largest(self, sign: Sign) -> Float {
 
 // Returns the value significand * 2^exponent, or none if the format can't hold it exactly.
 pub fn Format.exact(self, sign: Sign, significand: Nat, exponent: Int) -> Float? {
+  spec size = fraction.scaled(significand.value(), 2, exponent)
+
   claim if result is some(value) {
-    value.format == self
-      and value.sign == sign
-      and value.is_exactly(fraction.scaled(significand.value(), 2, exponent))
+    value.format == self and value.sign == sign and value.is_exactly(size)
+  }
+
+  claim every held: Float {
+    if held.format == self and held.is_exactly(size) { result is not none }
   }
 
   // In this mode an overflow is an infinity, which takes no memory, unlike the largest value.
   rounded = @round(sign, significand, exponent, :half_even)
+  prove every held: Float {
+    if held.format == self and held.is_exactly(size) { not rounded.is_inexact }
+  } by {
+    held_is_exact(rounded, size, held, sign, :half_even)
+  }
+
   if rounded.is_inexact { none } else { take rounded.value }
 }
 

@@ -318,6 +318,21 @@ pub proof fn no_value_is_skipped(
   }
 }
 
+// Nothing is lost in rounding a number that the format holds.
+proof fn held_is_exact(rounded: Rounded, size: Fraction, held: Float, sign: Sign, rounding: Round) {
+  require rounded.is_rounding_of(size, held.format, sign, rounding), held.is_exactly(size)
+
+  claim not rounded.is_inexact
+
+  no_value_is_skipped(rounded, size, held, sign, rounding)
+  if rounded.value.magnitude is :finite(m, e) and held.magnitude is :finite(n, f) {
+    (own, theirs) = ((m.value(), e), (n.value(), f))
+    landed = fraction.scaled(own.0, 2, e)
+    if is_before(own, theirs) { later_is_larger(held.format, landed, own, theirs) }
+    if is_before(theirs, own) { later_is_larger(held.format, landed, theirs, own) }
+  }
+}
+
 // Whether two numbers are on the same side of each value of the format, and of each halfway point.
 pub spec fn are_alike(format: Format, x: Fraction, y: Fraction) -> Bool {
   every m in 0..pow2(format.precision + 1) {
