@@ -50,7 +50,6 @@ pub inline fn Digits.push(edit self, digit: Int) {
 
   prove number_of(@chunks, @base.chunk_scale) * @base.radix.power(@tail_size) + @tail
     == (old self).value()
-  proof mul_monotonic(@tail + 1, @base.radix.power(@tail_size), @base.radix)
   @tail = @tail * u64(@base.radix) + u64(digit)
   if @tail > 0 or not @chunks.is_empty() { @tail_size += 1 }
 }

@@ -76,8 +76,6 @@ pub fn parse(text: [u8], radix: Radix) -> Literal fails InvalidLiteral {
   proof {
     power_of_sum(radix, before_point, after_point)
     mul_monotonic(whole + 1, radix.power(before_point), radix.power(after_point))
-    prove grammar.meaning(text, radix) is some(:finite(written))
-      and is_limited(number, written, radix, before_point + after_point)
     if grammar.meaning(text, radix) is some(:finite(written)) {
       limited_is_alike(number, written, radix, before_point + after_point)
     }
@@ -142,13 +140,14 @@ fn Cursor.digits(edit self, edit digits: Digits) -> Size {
       invariant grammar.run(@text, radix, Progress { at: @at, number: digits.value(), count })
         == whole_run
 
-      proof mul_monotonic(digits.value() + 1, (start.number + 1) * radix.power(count), radix)
       digits.push(digit)
       count += 1
     }
   } else {
     while count == 0 or @eat(':') {
       invariant digits.base == old digits.base and count <= @at - start.at
+
+      // The count bounds the number, which is why a far exponent can be limited.
       invariant digits.value() < (start.number + 1) * radix.power(count)
       invariant grammar.run(@text, radix, Progress { at: @at, number: digits.value(), count })
         == whole_run
@@ -158,7 +157,6 @@ fn Cursor.digits(edit self, edit digits: Digits) -> Size {
         fail InvalidLiteral { position: @at, problem: :missing_digit }
       }
 
-      proof mul_monotonic(digits.value() + 1, (start.number + 1) * radix.power(count), radix)
       digits.push(digit)
       count += 1
     }

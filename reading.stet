@@ -49,10 +49,7 @@ pub fn round(number: Exact, format: Format, rounding: Round) -> Rounded {
   first = number.digits.prefix(1)
   first_width = first.number.bit_width()
   estimate = base.bits_in(number.exponent + first.digits_left) + first_width - 1 + number.twos
-  proof {
-    bits.width_compares(first.number.value(), first_width, 64)
-    estimate_is_close(number, first, first_width, estimate - first_width + 1 - number.twos)
-  }
+  proof estimate_is_close(number, first, first_width, estimate - first_width + 1 - number.twos)
 
   if estimate - 1 > format.max_exponent {
     proof float.too_large(format, number.size(), estimate - 1, number.sign, rounding)

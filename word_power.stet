@@ -110,6 +110,8 @@ fn work_out(odd: u64, count: Int) -> WordPower {
   proof bits.width_of_word(u64(steps))
   for position in reverse 0..steps.bit_width() - 1 {
     invariant reached == if count > 0 { steps / pow2(position) } else { -(steps / pow2(position)) }
+
+    // The power so far is for the bits of the count that have been taken.
     invariant reached != 0 and if odd % 2 == 1 { power.stands_for(odd, reached) }
 
     proof bits.next_bit(steps, position)

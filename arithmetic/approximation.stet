@@ -221,12 +221,9 @@ pub proof fn error_is_bounded(a: Estimate, parts: Int, error: Int, factor: Int) 
   x = scaled(1, a.base, a.count).times_power(2, -a.exponent)
   versus_multiple(a.base, a.count, a.leading, a.exponent, factor)
   versus_multiple(a.base, a.count, a.leading + error, a.exponent, factor)
-  fraction.keeps_sign(error, factor)
   if a.cuts > 0 {
     left = parts - a.cuts
-    mul_monotonic(4 * a.cuts, error, left)
     fraction.keeps_sign((a.leading + error) * left - a.leading * parts, x.bottom)
-    prove x.top * left < (a.leading + error) * x.bottom * left
     fraction.keeps_sign((a.leading + error) * x.bottom - x.top, left)
   }
 }

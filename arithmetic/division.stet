@@ -94,7 +94,7 @@ fn fill_by_guessing(edit quotient: [u64], edit rest: [u64], divisor: [u64]) {
     quotient.fill(u64.max_value())
     rest[divisor.size..].fill(0)
     proof all_ones(quotient)
-    prove value(rest[cut..]) == middle by { limbs.zeros_on_top(rest[cut..], quotient.size) }
+    prove value(rest[cut..]) == middle
     prove 2 * place(quotient.size) <= place(2 * quotient.size) by {
       limbs.place_grows(quotient.size + 1, 2 * quotient.size)
     }

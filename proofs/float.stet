@@ -40,7 +40,6 @@ pub proof fn past_is_between(
   claim if size.versus(significand + 1, exponent) >= 0 { is_past }
 
   fraction.halves(size, significand, exponent)
-  fraction.halves(size, significand + 1, exponent)
   fraction.versus_falls(size, 2 * significand + 1, 2 * significand + 2, exponent - 1)
 }
 

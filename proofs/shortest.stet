@@ -193,7 +193,6 @@ proof fn first_candidates(
   versus_in_whole_numbers(interval, below, unit, interval.bottom())
   versus_in_whole_numbers(interval, above, unit, interval.top())
   versus_in_whole_numbers(interval, above + 1, unit, interval.top())
-  fraction.keeps_sign(interval.bottom(), interval.quarter_size(unit))
   versus_rises(interval, low - 1, below, unit, interval.bottom())
   versus_rises(interval, high, above, unit, interval.top())
 }
@@ -327,7 +326,6 @@ proof fn nothing_is_shorter(
     neighbors_are_close(candidates, interval)
     candidates_decide(candidates, interval, power, zeros + 1)
     mul_monotonic(power * radix, found, radix.power(zeros))
-    power_grows_with_exponent(radix, 0, places)
     versus_in_smaller_unit(interval, power, last + 1, places, interval.bottom())
     versus_rises(
       interval,

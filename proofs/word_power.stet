@@ -77,7 +77,6 @@ proof fn point_in_top_word(top: u64, middle: u64, bottom: u64, places: Int, erro
   pow2_is_shift(128)
   pow2_is_shift(places)
   pow2_of_sum(128, places)
-  prove (top & all_ones) == top % pow2(places)
   below = three_words(top & all_ones, middle, bottom)
   division_is_unique(low, pow2(128 + places), top >> places, below)
 }
