@@ -5,6 +5,12 @@
   none: `nan` isn't a literal, and a NaN from the machine is refused.
 - **What is "even" at a precision of one bit,** where every normal significand is 1? A tie between
   two powers of two goes to the larger, and a tie with zero goes to zero.
+- **Should `print` write a `p` exponent to save a digit?** The spec allows no string with fewer
+  significant digits, so in radix 16 it writes 1.5 as `3p-1`, though `1.8` is shorter and more
+  familiar. The alternative is to compare only with literals that have no `p`.
+- **Should the package limit a literal's length or a format's precision?** The spec says any length
+  and any precision, so that's left to the caller. A hostile literal of 16 million digits takes
+  half a minute, and a precision that memory can't hold stops the program.
 
 ## Rules that must always hold
 1. Reading gives what rounding the exact value once would give, in the chosen mode, however long

@@ -31,7 +31,7 @@ demo/main.stet is a longer example. Build it with `stet build demo/main.stet -o 
 | Call | What it does |
 |-|-|
 | `read(text, format, radix = 10, rounding = :half_even)` | Returns a `Rounded { value, is_inexact, did_overflow }`, or fails with `InvalidLiteral { position, problem }`. |
-| `print(value, radix = 10)` | Returns the shortest literal for a value. |
+| `print(value, radix = 10)` | Returns a literal with the fewest significant digits, which may not have the fewest characters. |
 | `read_numeral(numeral, format, rounding)`, `shortest_numeral(value, radix)` | The same on a `Numeral { sign, radix, digits, exponent }`, for a syntax or a layout of your own. |
 | `format.exact(sign, significand, exponent)` | Makes the value significand * 2^exponent, or returns none if the format can't hold it. |
 | `format.round(sign, significand, exponent, rounding)`, `value.round_to(format, rounding)` | Round to a format, and return a `Rounded`. |
@@ -75,8 +75,8 @@ power of two only where that saves a significant digit, which it can in radix 4,
 1.5 is `3p-1` and 17 is `11`. `shortest_numeral` gives the digits that need no power of two.
 
 ## Cost
-Only as many digits and bits are used as the answer needs, so a long literal usually costs one pass over
-it, and an exponent costs about its logarithm. A value takes memory in proportion to its precision.
+About as many digits and bits are used as the answer needs, so a long literal usually costs one pass over
+it, an exponent costs about its logarithm, and a subnormal only costs the bits that it has.
 These times are from bench/main.stet and test/large.stet, on one server core.
 
 | Job | Time |
@@ -89,6 +89,10 @@ These times are from bench/main.stet and test/large.stet, on one server core.
 
 The last two grow with about the 1.6th power of their size, so limit the length of text that you don't trust.
 
+Limit a precision that you don't trust too, since `Format.checked` accepts more bits than memory can hold.
+Every normal value takes all of its precision's bits. That includes 1, and the largest value that an overflow
+toward zero gives. Reading a number that's less than four bits above the range can take as many.
+
 ## What's proved, and what's tested
 Proved, for every format, radix, mode and length:
 - `read` accepts every literal above, and refuses any other text. An error's position is within the text
@@ -100,7 +104,7 @@ Proved, for every format, radix, mode and length:
 - Whatever `print` returns reads back as the identical value, to nearest with ties to even. So does the
   answer of `shortest_numeral`.
 - No literal with fewer significant digits than `print` wrote reads back as that value, and no numeral with
-  fewer digits than `shortest_numeral` gave.
+  fewer digits than `shortest_numeral` gave. Zero counts as one digit.
 - Two values of a format that have the same sign and size are identical.
 - A number that's four bits or more outside the format's range is settled from its first word of digits,
   once they've been collected, and no power of the radix is worked out.
@@ -118,7 +122,7 @@ Checked on every call: each value that's made fits its format, and each numeral'
 Only tested:
 - That the nearest of several shortest literals is printed, and when an exponent is written.
 - Which problem an error names, and exactly where.
-- `from_f64`, `to_f64`, the ready-made formats, showing a `Nat`, and the times above.
+- `from_f64`, `to_f64`, the ready-made formats, showing a `Nat`, and the other costs above.
 
 The tests also check the proved rules, by other means than the claims. They compare the package with a plain
 model on exact fractions, for all values of tiny formats and for generated formats, radixes and near-ties.
