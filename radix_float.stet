@@ -7,13 +7,17 @@ part proofs/radix_float
 import ./arithmetic/fraction
 import ./arithmetic/nat
 import ./arithmetic/positional
-import ./base
+import ./base as bases
+import ./base { Base }
+import ./choice as choices
 import ./float
 import ./grammar
 import ./grammar { Written }
+import ./length
 import ./machine
 import ./numeral as numerals
 import ./parser
+import ./places
 import ./reading
 import ./rounding as rules
 import ./shortest
@@ -30,10 +34,16 @@ pub type Float = float.Float
 pub type Sign = rules.Sign
 pub type Magnitude = float.Magnitude
 pub type Rounded = float.Rounded
-pub type Radix = base.Radix
+pub type Radix = bases.Radix
 pub type Numeral = numerals.Numeral
 pub type InvalidLiteral = parser.InvalidLiteral
 pub type Problem = parser.Problem
+pub type DigitChoice = choices.DigitChoice
+pub type Printed = choices.Printed
+pub type Refusal = choices.Refusal
+
+// The most characters that `print_as` writes, unless it's given another limit.
+pub const default_limit = 1_000_000
 
 pub const binary16: Format = Format { precision: 11, min_exponent: -14, max_exponent: 15 }
 pub const binary32: Format = Format { precision: 24, min_exponent: -126, max_exponent: 127 }
@@ -92,7 +102,7 @@ pub fn print(value: Float, radix: Radix = 10) -> Text {
 
   // A power of two can line the bits up with the digits, as "3p-1" does beside "1.8" in radix 16.
   if syntax.allows_p(radix) and value.magnitude is :finite(significand, exponent) {
-    odd = shortest.find_with_twos(significand, exponent, base.Base(radix))
+    odd = shortest.find_with_twos(significand, exponent, Base(radix))
     proof twos_cover_every_literal(value, radix, odd)
     if odd.digits.size < numeral.digits.size {
       return writer.with_twos(value.sign, odd.digits, radix, odd.twos)
@@ -100,12 +110,49 @@ pub fn print(value: Float, radix: Radix = 10) -> Text {
   }
 
   proof numerals_cover_plain_literals(value, radix, numeral.digits.size)
-  text = writer.finite(numeral)
+  text = writer.finite(numeral, :automatic)
   proof if grammar.meaning(text, radix) is some(:finite(written)) {
     float.equals_have_same_nearest(value, written.size(radix), numeral.size())
   }
 
   text
+}
+
+// Returns a literal with the chosen digits, which never has a `p` exponent. It's refused if it
+// would have more than `limit` characters.
+pub fn print_as(
+  value: Float,
+  choice: DigitChoice,
+  radix: Radix = 10,
+  rounding: Round = :half_even,
+  limit: Int = default_limit,
+) -> Printed fails Refusal {
+  if choice.has_too_small_count() { fail :count_too_small }
+
+  printed = match value.magnitude {
+    :finite(significand, exponent) => {
+      base = Base(radix)
+      if length.is_surely_over(significand, exponent, base, choice, limit) { fail :too_long }
+
+      var chosen = match choice {
+        :places(count) =>
+          places.round_to_place(value.sign, significand, exponent, base, -count, rounding)
+      }
+
+      numeral = Numeral {
+        sign: value.sign,
+        radix,
+        digits: take chosen.digits,
+        exponent: chosen.exponent,
+      }
+
+      Printed { text: writer.finite(numeral, :plain), is_inexact: chosen.is_inexact }
+    }
+    :infinite => Printed { text: writer.infinity(value.sign, radix), is_inexact: false }
+  }
+
+  if printed.text.size > limit { fail :too_long }
+  printed
 }
 
 // Rounds a numeral's exact value to the format.
@@ -149,7 +196,7 @@ pub fn shortest_numeral(value: Float, radix: Radix = 10) -> Numeral? {
   }
 
   :finite(significand, exponent) = value.magnitude else return none
-  var found = shortest.find(value.format, significand, exponent, base.Base(radix))
+  var found = shortest.find(value.format, significand, exponent, Base(radix))
   Numeral { sign: value.sign, radix, digits: take found.digits, exponent: found.exponent }
 }
 

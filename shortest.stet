@@ -263,7 +263,8 @@ fn Candidates.nearest(self) -> Nat {
   if nearest.is_less(@low) { @low } else { nearest }
 }
 
-fn digits_of(number: Nat, base: Base) -> List<Int> {
+// Zero has no digits.
+pub fn digits_of(number: Nat, base: Base) -> List<Int> {
   claim number_of(result, base.radix) == number.value()
   claim are_digits(result, base.radix) and result.first() != 0
 

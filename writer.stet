@@ -10,14 +10,16 @@ import ./numeral { Numeral }
 import ./rounding { Sign }
 import ./syntax
 
+// Plain has no exponent. Automatic has one only if that's shorter than the zeros it stands for.
+pub type Layout = plain | automatic
+
 pub fn infinity(sign: Sign, radix: Int) -> Text {
   claim if radix >= 2 { grammar.meaning(result, radix) == :infinite(sign) }
 
   "{prefix(sign)}{if syntax.allows_inf(radix) { "inf" } else { "@inf@" }}"
 }
 
-// Writes an exponent only if that's shorter than writing the zeros that it stands for.
-pub fn finite(numeral: Numeral) -> Text {
+pub fn finite(numeral: Numeral, layout: Layout) -> Text {
   proved require numeral.digits.size > 0
 
   claim grammar.meaning(result, numeral.radix) is some(:finite(written))
@@ -32,7 +34,7 @@ pub fn finite(numeral: Numeral) -> Text {
   var out = ""
   out.reserve(digits.size + 8)  // That's usually enough for the sign, the point and the exponent.
   out.add(prefix(sign))
-  if is_shorter_with_exponent(numeral) {
+  if layout == :automatic and is_shorter_with_exponent(numeral) {
     add_digits(edit out, digits, radix, 1)
     out.push(if syntax.allows_e(radix) { 'e' } else { '@' })
     out.add_int(whole_digits - 1)

@@ -1,0 +1,27 @@
+// Sees that a text would be over its limit before the digits are worked out. A text that gets past
+// this is measured once it's written, so these bounds can be too low, but never too high.
+import ./arithmetic/nat { Nat }
+import ./base { Base }
+import ./choice { DigitChoice }
+import ./places
+import ./syntax
+
+pub fn is_surely_over(
+  significand: Nat,
+  exponent: Int,
+  base: Base,
+  choice: DigitChoice,
+  limit: Int,
+) -> Bool {
+  // No text can be longer than the language allows, whatever the caller's limit is.
+  room = digits_that_fit(limit.clamp(0, Size.max_items()), base.radix)
+  first = places.rough_first_place(significand, exponent, base)
+  match choice {
+    :places(count) => count >= room - max(first, 0)
+  }
+}
+
+// Where digits have colons between them, each one after the first takes two characters or more.
+fn digits_that_fit(characters: Size, radix: Int) -> Int {
+  if radix <= syntax.largest_lettered_radix { characters } else { (characters + 1) / 2 }
+}

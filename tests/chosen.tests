@@ -1,0 +1,101 @@
+// The ticket's cases for `print_as`, and its comparison with a plain model.
+import radix_float { DigitChoice, Float, Format, Nat, Printed, Sign, binary64, print_as, read }
+import random
+import ./print_model
+import ./samples
+
+const wide = Format { precision: 53, min_exponent: -(1 << 50), max_exponent: 1 << 50 }
+const far = 1_000_000_000_000_000
+
+fn double(text: Str) -> Float { read(text, binary64).value }
+
+fn power_of_two(exponent: Int) -> Float {
+  wide.exact(:plus, Nat(1), exponent) else panic("the power is in range")
+}
+
+fn exact(text: Str) -> Printed { Printed { text, is_inexact: false } }
+
+fn inexact(text: Str) -> Printed { Printed { text, is_inexact: true } }
+
+test "places round the exact value once" {
+  expect print_as(double("2.675"), :places(2)) == inexact("2.67")
+  expect print_as(double("0.125"), :places(2)) == inexact("0.12")
+  expect print_as(double("0.125"), :places(2), rounding: :half_up) == inexact("0.13")
+  expect print_as(double("-0.001"), :places(2)) == inexact("-0.00")
+  expect print_as(double("-0.001"), :places(2), rounding: :floor) == inexact("-0.01")
+  expect print_as(double("0.125"), :places(5)) == exact("0.12500")
+  expect print_as(double("2.5"), :places(0)) == inexact("2")
+  expect print_as(double("1e23"), :places(0)) == exact("99999999999999991611392")
+  expect print_as(double("90.25"), :places(2), 60) == exact("1:30.15:0")
+  expect print_as(double("-0"), :places(2)) == exact("-0.00")
+}
+
+test "in an odd radix, a tie goes to the even number and not the even digit" {
+  expect print_as(double("4.5"), :places(0), 3) == inexact("11")
+  expect print_as(double("3.5"), :places(0), 3) == inexact("11")
+}
+
+test "an infinity is exact, and is held to the limit" {
+  expect print_as(double("-inf"), :places(2)) == exact("-inf")
+  expect print_as(double("inf"), :places(Int.max_value()), 60) == exact("@inf@")
+  expect print_as(double("-inf"), :places(2), limit: 4) == exact("-inf")
+  expect print_as(double("-inf"), :places(2), limit: 3) fails :too_long
+}
+
+test "a count that's too small is refused first" {
+  value = double(each("1.5", "0", "inf"))
+  choice: DigitChoice = each(:places(-1), :places(Int.min_value()))
+  expect print_as(value, choice, limit: each(0, 100)) fails :count_too_small
+}
+
+test "a huge count is refused under any limit" {
+  value = double(each("1.5", "0", "5e-324"))
+  count = each(Int.max_value(), Int.max_value() - 1, 1 << 60)
+  limit = each(Int.min_value(), 0, 1_000_000, Int.max_value())
+  expect print_as(value, :places(count), each(2, 10, 60), limit: limit) fails :too_long
+}
+
+test "the default limit is a million characters" {
+  expect print_as(double("-1.5"), :places(999_997)).text.size == 1_000_000
+  expect print_as(double("-1.5"), :places(999_998)) fails :too_long
+}
+
+test "far exponents are settled at once" {
+  expect print_as(power_of_two(far), :places(2)) fails :too_long
+  expect print_as(power_of_two(-far), :places(2)) == inexact("0.00")
+  expect print_as(power_of_two(-far), :places(2), rounding: :up) == inexact("0.01")
+}
+
+// The text also has to be a literal, be given under a limit of its length, and be refused under
+// less.
+fn expect_as_modeled(value: Float, choice: DigitChoice, radix: Int, rounding: Round) {
+  expected = print_model.print_as(value, choice, radix, rounding)
+  size = expected.text.size
+  expect print_as(value, choice, radix, rounding, size) == expected
+  expect print_as(value, choice, radix, rounding, size - 1) fails :too_long
+  expect read(expected.text, value.format, radix).value.sign == value.sign
+}
+
+test "every value of a tiny format is printed as the model prints it" {
+  format = Format { precision: 3, min_exponent: -4, max_exponent: 7 }
+  (radix, rounding) = (each(2, 3, 10, 12, 37), each(Round.all))
+  for exponent in format.lowest_exponent()..=format.highest_exponent() {
+    for significand in (if exponent == format.lowest_exponent() { 0 } else { 4 })..8 {
+      for sign in Sign.all {
+        value = format.exact(sign, Nat(u64(significand)), exponent) else panic("the value fits")
+        for count in 0..3 { expect_as_modeled(value, :places(count), radix, rounding) }
+      }
+    }
+  }
+}
+
+test "any value is printed as the model prints it" (seed: u64) {
+  var rng = random.new(seed)
+  for _ in 0..6 {
+    value = samples.value(edit rng, samples.format(edit rng))
+    count = rng.below(samples.pick(edit rng, [4, 25, 150]))
+    choice: DigitChoice = :places(count)
+    radix = samples.pick(edit rng, samples.radixes)
+    expect_as_modeled(value, choice, radix, samples.pick(edit rng, Round.all))
+  }
+}
