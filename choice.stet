@@ -1,7 +1,7 @@
 // What a caller can ask of `print_as`, and what it answers.
 
 // Which digits to print.
-pub type DigitChoice = places(Int)
+pub type DigitChoice = significant(Int) | places(Int)
 
 // `is_inexact` says whether the text's number differs from the value.
 pub data Printed { text: Text, is_inexact: Bool }
@@ -18,6 +18,7 @@ pub Refusal is Shown {
 
 pub fn DigitChoice.has_too_small_count(self) -> Bool {
   match self {
+    :significant(count) => count < 1
     :places(count) => count < 0
   }
 }

@@ -5,18 +5,26 @@ import ./base { Base }
 import ./choice { DigitChoice }
 import ./places
 import ./syntax
+import ./writer { Layout }
 
 pub fn is_surely_over(
   significand: Nat,
   exponent: Int,
   base: Base,
   choice: DigitChoice,
+  layout: Layout,
   limit: Int,
 ) -> Bool {
   // No text can be longer than the language allows, whatever the caller's limit is.
   room = digits_that_fit(limit.clamp(0, Size.max_items()), base.radix)
   first = places.rough_first_place(significand, exponent, base)
+
+  // A plain text reaches from its first digit to the point. That digit can be three places above
+  // `first` after a carry, and it can't be there at all if it's past the places that were chosen.
+  if layout == :plain and choice is not :places(_) and first.abs() - 2 > room { return true }
+
   match choice {
+    :significant(count) => count > room
     :places(count) => count >= room - max(first, 0)
   }
 }

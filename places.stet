@@ -10,6 +10,27 @@ import ./shortest { digits_of }
 // The number digits * radix^exponent, and whether that differs from the value.
 pub data Chosen { digits: List<Int>, exponent: Int, is_inexact: Bool }
 
+// Returns exactly `count` digits.
+pub fn round_to_count(
+  sign: Sign,
+  significand: Nat,
+  exponent: Int,
+  base: Base,
+  count: Int,
+  rounding: Round,
+) -> Chosen {
+  place = first_place(significand, exponent, base) - count + 1
+  var chosen = round_to_place(sign, significand, exponent, base, place, rounding)
+
+  // A carry into a new place leaves a zero too many at the end.
+  if chosen.digits.size > count {
+    _ = chosen.digits.pop()
+    chosen.exponent += 1
+  }
+
+  chosen
+}
+
 // Returns the digits from the first that isn't zero down to `place`.
 pub fn round_to_place(
   sign: Sign,
@@ -44,6 +65,14 @@ pub fn end_place(significand: Nat, exponent: Int, base: Base) -> Int? {
 // Returns the place of the first digit, or one up to two places below it, with no big arithmetic.
 pub fn rough_first_place(significand: Nat, exponent: Int, base: Base) -> Int {
   if significand.is_zero() { 0 } else { base.digits_in(exponent + significand.bit_width() - 1) }
+}
+
+// Returns the place of the first digit, which is 0 for zero.
+fn first_place(significand: Nat, exponent: Int, base: Base) -> Int {
+  if significand.is_zero() { return 0 }
+
+  rough = rough_first_place(significand, exponent, base)
+  rough + digits_of(cut(significand, exponent, base, rough).whole, base).size - 1
 }
 
 // Returns the whole number that the digits make, down to `place`.

@@ -18,6 +18,7 @@ import ./machine
 import ./numeral as numerals
 import ./parser
 import ./places
+import ./places { Chosen }
 import ./reading
 import ./rounding as rules
 import ./shortest
@@ -39,6 +40,7 @@ pub type Numeral = numerals.Numeral
 pub type InvalidLiteral = parser.InvalidLiteral
 pub type Problem = parser.Problem
 pub type DigitChoice = choices.DigitChoice
+pub type Layout = writer.Layout
 pub type Printed = choices.Printed
 pub type Refusal = choices.Refusal
 
@@ -125,6 +127,7 @@ pub fn print_as(
   choice: DigitChoice,
   radix: Radix = 10,
   rounding: Round = :half_even,
+  layout: Layout = :automatic,
   limit: Int = default_limit,
 ) -> Printed fails Refusal {
   if choice.has_too_small_count() { fail :count_too_small }
@@ -132,21 +135,20 @@ pub fn print_as(
   printed = match value.magnitude {
     :finite(significand, exponent) => {
       base = Base(radix)
-      if length.is_surely_over(significand, exponent, base, choice, limit) { fail :too_long }
+      if length.is_surely_over(significand, exponent, base, choice, layout, limit) {
+        fail :too_long
+      }
 
-      var chosen = match choice {
+      Chosen { digits, exponent: place, is_inexact } = match choice {
+        :significant(count) =>
+          places.round_to_count(value.sign, significand, exponent, base, count, rounding)
         :places(count) =>
           places.round_to_place(value.sign, significand, exponent, base, -count, rounding)
       }
 
-      numeral = Numeral {
-        sign: value.sign,
-        radix,
-        digits: take chosen.digits,
-        exponent: chosen.exponent,
-      }
-
-      Printed { text: writer.finite(numeral, :plain), is_inexact: chosen.is_inexact }
+      numeral = Numeral { sign: value.sign, radix, digits, exponent: place }
+      text = writer.finite(numeral, if choice is :places(_) { :plain } else { layout })
+      Printed { text, is_inexact }
     }
     :infinite => Printed { text: writer.infinity(value.sign, radix), is_inexact: false }
   }

@@ -10,8 +10,9 @@ import ./numeral { Numeral }
 import ./rounding { Sign }
 import ./syntax
 
-// Plain has no exponent. Automatic has one only if that's shorter than the zeros it stands for.
-pub type Layout = plain | automatic
+// Plain never has an exponent, and scientific always does. Automatic is whichever has fewer
+// characters, and plain on a tie.
+pub type Layout = plain | scientific | automatic
 
 pub fn infinity(sign: Sign, radix: Int) -> Text {
   claim if radix >= 2 { grammar.meaning(result, radix) == :infinite(sign) }
@@ -34,7 +35,7 @@ pub fn finite(numeral: Numeral, layout: Layout) -> Text {
   var out = ""
   out.reserve(digits.size + 8)  // That's usually enough for the sign, the point and the exponent.
   out.add(prefix(sign))
-  if layout == :automatic and is_shorter_with_exponent(numeral) {
+  if layout == :scientific or (layout == :automatic and is_shorter_with_exponent(numeral)) {
     add_digits(edit out, digits, radix, 1)
     out.push(if syntax.allows_e(radix) { 'e' } else { '@' })
     out.add_int(whole_digits - 1)

@@ -1,5 +1,7 @@
 // The ticket's cases for `print_as`, and its comparison with a plain model.
-import radix_float { DigitChoice, Float, Format, Nat, Printed, Sign, binary64, print_as, read }
+import radix_float {
+  DigitChoice, Float, Format, Layout, Nat, Printed, Sign, binary64, print_as, read,
+}
 import random
 import ./print_model
 import ./samples
@@ -30,9 +32,27 @@ test "places round the exact value once" {
   expect print_as(double("-0"), :places(2)) == exact("-0.00")
 }
 
+test "exactly the chosen digits are given, even after a carry" {
+  expect print_as(double("999.96"), :significant(4)) == inexact("1000")
+  expect print_as(double("999.96"), :significant(4), layout: :scientific) == inexact("1.000e3")
+  expect print_as(double("999.96"), :significant(1)) == inexact("1e3")
+  expect print_as(double("999.96"), :significant(1), layout: :plain) == inexact("1000")
+  expect print_as(double("0.09996"), :significant(3)) == inexact("0.100")
+  expect print_as(double("1.5"), :significant(4)) == exact("1.500")
+  expect print_as(double("0"), :significant(3)) == exact("0.00")
+  expect print_as(double("0"), :significant(3), layout: :scientific) == exact("0.00e0")
+}
+
+test "the format's range doesn't limit the text" {
+  largest = binary64.largest(:plus)
+  expect print_as(largest, :significant(3)) == inexact("1.80e308")
+  expect print_as(largest, :significant(3), rounding: :down) == inexact("1.79e308")
+}
+
 test "in an odd radix, a tie goes to the even number and not the even digit" {
   expect print_as(double("4.5"), :places(0), 3) == inexact("11")
   expect print_as(double("3.5"), :places(0), 3) == inexact("11")
+  expect print_as(double("4.5"), :significant(2), 3) == inexact("11")
 }
 
 test "an infinity is exact, and is held to the limit" {
@@ -44,7 +64,7 @@ test "an infinity is exact, and is held to the limit" {
 
 test "a count that's too small is refused first" {
   value = double(each("1.5", "0", "inf"))
-  choice: DigitChoice = each(:places(-1), :places(Int.min_value()))
+  choice: DigitChoice = each(:significant(0), :places(-1), :places(Int.min_value()))
   expect print_as(value, choice, limit: each(0, 100)) fails :count_too_small
 }
 
@@ -52,7 +72,8 @@ test "a huge count is refused under any limit" {
   value = double(each("1.5", "0", "5e-324"))
   count = each(Int.max_value(), Int.max_value() - 1, 1 << 60)
   limit = each(Int.min_value(), 0, 1_000_000, Int.max_value())
-  expect print_as(value, :places(count), each(2, 10, 60), limit: limit) fails :too_long
+  choice: DigitChoice = each(:significant(count), :places(count))
+  expect print_as(value, choice, each(2, 10, 60), limit: limit) fails :too_long
 }
 
 test "the default limit is a million characters" {
@@ -61,6 +82,9 @@ test "the default limit is a million characters" {
 }
 
 test "far exponents are settled at once" {
+  expect print_as(power_of_two(far), :significant(5)) == inexact("1.5675e301029995663981")
+  expect print_as(power_of_two(far), :significant(5), layout: :plain) fails :too_long
+  expect print_as(power_of_two(-far), :significant(999_000), layout: :plain) fails :too_long
   expect print_as(power_of_two(far), :places(2)) fails :too_long
   expect print_as(power_of_two(-far), :places(2)) == inexact("0.00")
   expect print_as(power_of_two(-far), :places(2), rounding: :up) == inexact("0.01")
@@ -68,22 +92,31 @@ test "far exponents are settled at once" {
 
 // The text also has to be a literal, be given under a limit of its length, and be refused under
 // less.
-fn expect_as_modeled(value: Float, choice: DigitChoice, radix: Int, rounding: Round) {
-  expected = print_model.print_as(value, choice, radix, rounding)
+fn expect_as_modeled(
+  value: Float,
+  choice: DigitChoice,
+  radix: Int,
+  rounding: Round,
+  layout: Layout,
+) {
+  expected = print_model.print_as(value, choice, radix, rounding, layout)
   size = expected.text.size
-  expect print_as(value, choice, radix, rounding, size) == expected
-  expect print_as(value, choice, radix, rounding, size - 1) fails :too_long
+  expect print_as(value, choice, radix, rounding, layout, size) == expected
+  expect print_as(value, choice, radix, rounding, layout, size - 1) fails :too_long
   expect read(expected.text, value.format, radix).value.sign == value.sign
 }
 
 test "every value of a tiny format is printed as the model prints it" {
   format = Format { precision: 3, min_exponent: -4, max_exponent: 7 }
-  (radix, rounding) = (each(2, 3, 10, 12, 37), each(Round.all))
+  (radix, rounding, layout) = (each(2, 3, 10, 12, 37), each(Round.all), each(Layout.all))
   for exponent in format.lowest_exponent()..=format.highest_exponent() {
     for significand in (if exponent == format.lowest_exponent() { 0 } else { 4 })..8 {
       for sign in Sign.all {
         value = format.exact(sign, Nat(u64(significand)), exponent) else panic("the value fits")
-        for count in 0..3 { expect_as_modeled(value, :places(count), radix, rounding) }
+        for count in 0..3 {
+          expect_as_modeled(value, :places(count), radix, rounding, :scientific)
+          expect_as_modeled(value, :significant(count + 1), radix, rounding, layout)
+        }
       }
     }
   }
@@ -94,8 +127,9 @@ test "any value is printed as the model prints it" (seed: u64) {
   for _ in 0..6 {
     value = samples.value(edit rng, samples.format(edit rng))
     count = rng.below(samples.pick(edit rng, [4, 25, 150]))
-    choice: DigitChoice = :places(count)
+    choice = samples.pick(edit rng, [DigitChoice.significant(count + 1), :places(count)])
     radix = samples.pick(edit rng, samples.radixes)
-    expect_as_modeled(value, choice, radix, samples.pick(edit rng, Round.all))
+    rounding = samples.pick(edit rng, Round.all)
+    expect_as_modeled(value, choice, radix, rounding, samples.pick(edit rng, Layout.all))
   }
 }

@@ -1,6 +1,6 @@
 // A slow and plain version of `print_as`, written from the ticket's words, on exact fractions.
 import big
-import radix_float { DigitChoice, Float, Printed, Sign }
+import radix_float { DigitChoice, Float, Layout, Printed, Sign }
 import ./model
 import ./model { Fraction }
 
@@ -8,15 +8,27 @@ import ./model { Fraction }
 data Steps { steps: big.Nat, place: Int }
 
 // The value has to be finite.
-pub fn print_as(value: Float, choice: DigitChoice, radix: Int, rounding: Round) -> Printed {
+pub fn print_as(
+  value: Float,
+  choice: DigitChoice,
+  radix: Int,
+  rounding: Round,
+  layout: Layout,
+) -> Printed {
   (significand, exponent) = model.finite_part(value) else panic("the value is finite")
   exact = model.whole(significand).times_power(2, exponent)
   number = match choice {
+    :significant(count) => significant(exact, value.sign, radix, count, rounding)
     :places(count) => round(exact, value.sign, radix, -count, rounding)
   }
 
+  (flat, raised) = (plain(number, radix), scientific(number, radix))
+  is_plain =
+    choice is :places(_) or layout == :plain or (layout == :automatic and flat.size <= raised.size)
+  unsigned = if is_plain { flat } else { raised }
+
   Printed {
-    text: "{if value.sign == :minus { "-" } else { "" }}{plain(number, radix)}",
+    text: "{if value.sign == :minus { "-" } else { "" }}{unsigned}",
     is_inexact: model.whole(number.steps).times_power(radix, number.place).compare(exact) != 0,
   }
 }
@@ -26,6 +38,29 @@ fn round(exact: Fraction, sign: Sign, radix: Int, place: Int, rounding: Round) -
   top = big.Integer.from_sign_and_magnitude(sign == :minus, units.top)
   signed = top.div_rounded(units.bottom.to_integer(), rounding) else panic("the bottom isn't zero")
   Steps { steps: signed.magnitude, place }
+}
+
+// Rounds at the place that leaves `count` digits, and writes a carry with one zero less.
+fn significant(exact: Fraction, sign: Sign, radix: Int, count: Int, rounding: Round) -> Steps {
+  one = model.whole(model.nat(1))
+  var first = 0
+  while exact.compare(one.times_power(radix, first + 1)) >= 0 { first += 1 }
+  while not exact.top.is_zero() and exact.compare(one.times_power(radix, first)) < 0 { first -= 1 }
+
+  number = round(exact, sign, radix, first - count + 1, rounding)
+  if number.steps != model.nat(radix).pow(count) { return number }
+  Steps { steps: model.nat(radix).pow(count - 1), place: number.place + 1 }
+}
+
+fn scientific(number: Steps, radix: Int) -> Text {
+  places = if number.steps.is_zero() {
+    -number.place
+  } else {
+    model.digits_of(number.steps, radix).size - 1
+  }
+
+  marker = if radix <= 10 { "e" } else { "@" }
+  "{with_point(number.steps, radix, places)}{marker}{number.place + places}"
 }
 
 fn plain(number: Steps, radix: Int) -> Text {
