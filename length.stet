@@ -26,6 +26,13 @@ pub fn is_surely_over(
   match choice {
     :significant(count) => count > room
     :places(count) => count >= room - max(first, 0)
+    :exact => {
+      end = places.end_place(significand, exponent, base) else return true
+
+      // Each zero at the end of a whole number takes an odd factor out of its significand.
+      zeros = if end == 0 { significand.bit_width() } else { 0 }
+      first - end + 1 - zeros > room
+    }
   }
 }
 

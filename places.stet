@@ -10,6 +10,14 @@ import ./shortest { digits_of }
 // The number digits * radix^exponent, and whether that differs from the value.
 pub data Chosen { digits: List<Int>, exponent: Int, is_inexact: Bool }
 
+// Returns all the significant digits. They have to end.
+pub fn exact(significand: Nat, exponent: Int, base: Base) -> Chosen {
+  end = end_place(significand, exponent, base) else panic("the digits end")
+  var chosen = round_to_place(:plus, significand, exponent, base, end, :down)
+  while chosen.digits.size > 1 and chosen.digits.last() == 0 { chosen.drop_zero() }
+  chosen
+}
+
 // Returns exactly `count` digits.
 pub fn round_to_count(
   sign: Sign,
@@ -23,12 +31,13 @@ pub fn round_to_count(
   var chosen = round_to_place(sign, significand, exponent, base, place, rounding)
 
   // A carry into a new place leaves a zero too many at the end.
-  if chosen.digits.size > count {
-    _ = chosen.digits.pop()
-    chosen.exponent += 1
-  }
-
+  if chosen.digits.size > count { chosen.drop_zero() }
   chosen
+}
+
+fn Chosen.drop_zero(edit self) {
+  _ = @digits.pop()
+  @exponent += 1
 }
 
 // Returns the digits from the first that isn't zero down to `place`.

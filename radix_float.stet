@@ -135,6 +135,10 @@ pub fn print_as(
   printed = match value.magnitude {
     :finite(significand, exponent) => {
       base = Base(radix)
+      if choice is :exact and places.end_place(significand, exponent, base) is none {
+        fail :endless_digits
+      }
+
       if length.is_surely_over(significand, exponent, base, choice, layout, limit) {
         fail :too_long
       }
@@ -144,6 +148,7 @@ pub fn print_as(
           places.round_to_count(value.sign, significand, exponent, base, count, rounding)
         :places(count) =>
           places.round_to_place(value.sign, significand, exponent, base, -count, rounding)
+        :exact => places.exact(significand, exponent, base)
       }
 
       numeral = Numeral { sign: value.sign, radix, digits, exponent: place }

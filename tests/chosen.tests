@@ -2,6 +2,7 @@
 import radix_float {
   DigitChoice, Float, Format, Layout, Nat, Printed, Sign, binary64, print_as, read,
 }
+import radix_float { binary16, binary32 }
 import random
 import ./print_model
 import ./samples
@@ -49,6 +50,34 @@ test "the format's range doesn't limit the text" {
   expect print_as(largest, :significant(3), rounding: :down) == inexact("1.79e308")
 }
 
+test "an exact text has all of the value's significant digits" {
+  expect print_as(read("65504", binary16).value, :exact) == exact("65504")
+  expect print_as(read("0.1", binary32).value, :exact) == exact("0.100000001490116119384765625")
+  expect print_as(double("1e22"), :exact, limit: 4) == exact("1e22")
+  expect print_as(double("4"), :exact, 3) == exact("11")
+  expect print_as(double("-0"), :exact) == exact("-0")
+  expect print_as(double("-0"), :exact, layout: :scientific) == exact("-0e0")
+}
+
+test "digits that never end are refused, before their length is" {
+  value = each(double("4.5"), power_of_two(-far))
+  expect print_as(
+    value,
+    :exact,
+    3,
+    layout: each(Layout.all),
+    limit: each(0, 100),
+  ) fails :endless_digits
+}
+
+test "a text of just the limit's length is given" {
+  least = double("5e-324")
+  plain = print_as(least, :exact, layout: :plain, limit: 1076).text
+  expect plain.size == 1076 and plain.ends_with("533447265625")
+  expect print_as(least, :exact, layout: :plain, limit: 1075) fails :too_long
+  expect print_as(least, :exact, limit: each(1075, 1076)).text.size == 757
+}
+
 test "in an odd radix, a tie goes to the even number and not the even digit" {
   expect print_as(double("4.5"), :places(0), 3) == inexact("11")
   expect print_as(double("3.5"), :places(0), 3) == inexact("11")
@@ -85,6 +114,9 @@ test "far exponents are settled at once" {
   expect print_as(power_of_two(far), :significant(5)) == inexact("1.5675e301029995663981")
   expect print_as(power_of_two(far), :significant(5), layout: :plain) fails :too_long
   expect print_as(power_of_two(-far), :significant(999_000), layout: :plain) fails :too_long
+  expect print_as(power_of_two(each(far, -far)), :exact) fails :too_long
+  expect print_as(power_of_two(far), :exact, 16) == exact("1@250000000000000")
+  expect print_as(power_of_two(far), :exact, 16, layout: :plain) fails :too_long
   expect print_as(power_of_two(far), :places(2)) fails :too_long
   expect print_as(power_of_two(-far), :places(2)) == inexact("0.00")
   expect print_as(power_of_two(-far), :places(2), rounding: :up) == inexact("0.01")
@@ -99,11 +131,17 @@ fn expect_as_modeled(
   rounding: Round,
   layout: Layout,
 ) {
-  expected = print_model.print_as(value, choice, radix, rounding, layout)
+  expected = print_model.print_as(value, choice, radix, rounding, layout) catch refusal {
+    expect refusal == :endless_digits
+    expect print_as(value, choice, radix, rounding, layout) fails :endless_digits
+    return
+  }
+
   size = expected.text.size
   expect print_as(value, choice, radix, rounding, layout, size) == expected
   expect print_as(value, choice, radix, rounding, layout, size - 1) fails :too_long
-  expect read(expected.text, value.format, radix).value.sign == value.sign
+  back = read(expected.text, value.format, radix).value
+  if choice is :exact { expect back == value }
 }
 
 test "every value of a tiny format is printed as the model prints it" {
@@ -113,6 +151,7 @@ test "every value of a tiny format is printed as the model prints it" {
     for significand in (if exponent == format.lowest_exponent() { 0 } else { 4 })..8 {
       for sign in Sign.all {
         value = format.exact(sign, Nat(u64(significand)), exponent) else panic("the value fits")
+        expect_as_modeled(value, :exact, radix, rounding, layout)
         for count in 0..3 {
           expect_as_modeled(value, :places(count), radix, rounding, :scientific)
           expect_as_modeled(value, :significant(count + 1), radix, rounding, layout)
@@ -127,7 +166,7 @@ test "any value is printed as the model prints it" (seed: u64) {
   for _ in 0..6 {
     value = samples.value(edit rng, samples.format(edit rng))
     count = rng.below(samples.pick(edit rng, [4, 25, 150]))
-    choice = samples.pick(edit rng, [DigitChoice.significant(count + 1), :places(count)])
+    choice = samples.pick(edit rng, [DigitChoice.significant(count + 1), :places(count), :exact])
     radix = samples.pick(edit rng, samples.radixes)
     rounding = samples.pick(edit rng, Round.all)
     expect_as_modeled(value, choice, radix, rounding, samples.pick(edit rng, Layout.all))

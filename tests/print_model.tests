@@ -1,6 +1,6 @@
 // A slow and plain version of `print_as`, written from the ticket's words, on exact fractions.
 import big
-import radix_float { DigitChoice, Float, Layout, Printed, Sign }
+import radix_float { DigitChoice, Float, Layout, Printed, Refusal, Sign }
 import ./model
 import ./model { Fraction }
 
@@ -20,6 +20,7 @@ pub fn print_as(
   number = match choice {
     :significant(count) => significant(exact, value.sign, radix, count, rounding)
     :places(count) => round(exact, value.sign, radix, -count, rounding)
+    :exact => all_digits(exact, radix)
   }
 
   (flat, raised) = (plain(number, radix), scientific(number, radix))
@@ -50,6 +51,20 @@ fn significant(exact: Fraction, sign: Sign, radix: Int, count: Int, rounding: Ro
   number = round(exact, sign, radix, first - count + 1, rounding)
   if number.steps != model.nat(radix).pow(count) { return number }
   Steps { steps: model.nat(radix).pow(count - 1), place: number.place + 1 }
+}
+
+// A binary fraction that ends at all does so within as many places as its bottom has bits.
+fn all_digits(exact: Fraction, radix: Int) -> Steps {
+  if exact.top.is_zero() { return Steps { steps: exact.top, place: 0 } }
+
+  number = round(exact, :plus, radix, -exact.bottom.bit_length(), :down)
+  if model.whole(number.steps).times_power(radix, number.place).compare(exact) != 0 {
+    fail Refusal.endless_digits
+  }
+
+  zeros = model.digits_of(number.steps, radix).reversed().find_where(digit => digit != 0)
+    else panic("the number isn't zero")
+  round(exact, :plus, radix, number.place + zeros, :down)
 }
 
 fn scientific(number: Steps, radix: Int) -> Text {
