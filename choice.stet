@@ -1,7 +1,7 @@
 // What a caller can ask of `print_as`, and what it answers.
 
 // Which digits to print.
-pub type DigitChoice = significant(Int) | places(Int) | exact
+pub type DigitChoice = significant(Int) | places(Int) | exact | shortest
 
 // `is_inexact` says whether the text's number differs from the value.
 pub data Printed { text: Text, is_inexact: Bool }
@@ -21,6 +21,6 @@ pub fn DigitChoice.has_too_small_count(self) -> Bool {
   match self {
     :significant(count) => count < 1
     :places(count) => count < 0
-    :exact => false
+    :exact | :shortest => false
   }
 }

@@ -33,6 +33,7 @@ pub fn is_surely_over(
       zeros = if end == 0 { significand.bit_width() } else { 0 }
       first - end + 1 - zeros > room
     }
+    :shortest => false
   }
 }
 

@@ -149,6 +149,7 @@ pub fn print_as(
         :places(count) =>
           places.round_to_place(value.sign, significand, exponent, base, -count, rounding)
         :exact => places.exact(significand, exponent, base)
+        :shortest => choose_shortest(value, radix)
       }
 
       numeral = Numeral { sign: value.sign, radix, digits, exponent: place }
@@ -160,6 +161,12 @@ pub fn print_as(
 
   if printed.text.size > limit { fail :too_long }
   printed
+}
+
+fn choose_shortest(value: Float, radix: Radix) -> Chosen {
+  var numeral = shortest_numeral(value, radix) else panic("the value is finite")
+  is_inexact = read_numeral(numeral, value.format).is_inexact
+  Chosen { digits: take numeral.digits, exponent: numeral.exponent, is_inexact }
 }
 
 // Rounds a numeral's exact value to the format.

@@ -2,7 +2,7 @@
 import radix_float {
   DigitChoice, Float, Format, Layout, Nat, Printed, Sign, binary64, print_as, read,
 }
-import radix_float { binary16, binary32 }
+import radix_float { binary16, binary32, print }
 import random
 import ./print_model
 import ./samples
@@ -57,6 +57,16 @@ test "an exact text has all of the value's significant digits" {
   expect print_as(double("4"), :exact, 3) == exact("11")
   expect print_as(double("-0"), :exact) == exact("-0")
   expect print_as(double("-0"), :exact, layout: :scientific) == exact("-0e0")
+}
+
+test "a shortest text has no p exponent, and says whether it's inexact" {
+  largest = read("65504", binary16).value
+  expect print_as(largest, :shortest) == inexact("65500")
+  expect print_as(largest, :shortest, layout: :scientific) == inexact("6.55e4")
+  expect print_as(double("1e23"), :shortest, layout: :plain) == inexact("100000000000000000000000")
+  expect print_as(double("1.5"), :shortest, 16) == exact("1.8")
+  expect print_as(double("1.5"), :shortest, 16, layout: :scientific) == exact("1.8@0")
+  expect print(double("1.5"), 16) == "3p-1"
 }
 
 test "digits that never end are refused, before their length is" {
@@ -117,6 +127,7 @@ test "far exponents are settled at once" {
   expect print_as(power_of_two(each(far, -far)), :exact) fails :too_long
   expect print_as(power_of_two(far), :exact, 16) == exact("1@250000000000000")
   expect print_as(power_of_two(far), :exact, 16, layout: :plain) fails :too_long
+  expect print_as(power_of_two(each(far, -far)), :shortest, layout: :plain) fails :too_long
   expect print_as(power_of_two(far), :places(2)) fails :too_long
   expect print_as(power_of_two(-far), :places(2)) == inexact("0.00")
   expect print_as(power_of_two(-far), :places(2), rounding: :up) == inexact("0.01")
@@ -141,7 +152,7 @@ fn expect_as_modeled(
   expect print_as(value, choice, radix, rounding, layout, size) == expected
   expect print_as(value, choice, radix, rounding, layout, size - 1) fails :too_long
   back = read(expected.text, value.format, radix).value
-  if choice is :exact { expect back == value }
+  if choice is :exact | :shortest { expect back == value }
 }
 
 test "every value of a tiny format is printed as the model prints it" {
@@ -152,6 +163,7 @@ test "every value of a tiny format is printed as the model prints it" {
       for sign in Sign.all {
         value = format.exact(sign, Nat(u64(significand)), exponent) else panic("the value fits")
         expect_as_modeled(value, :exact, radix, rounding, layout)
+        expect_as_modeled(value, :shortest, radix, rounding, layout)
         for count in 0..3 {
           expect_as_modeled(value, :places(count), radix, rounding, :scientific)
           expect_as_modeled(value, :significant(count + 1), radix, rounding, layout)
@@ -166,7 +178,12 @@ test "any value is printed as the model prints it" (seed: u64) {
   for _ in 0..6 {
     value = samples.value(edit rng, samples.format(edit rng))
     count = rng.below(samples.pick(edit rng, [4, 25, 150]))
-    choice = samples.pick(edit rng, [DigitChoice.significant(count + 1), :places(count), :exact])
+    choice = samples.pick(edit rng, [
+      DigitChoice.significant(count + 1),
+      :places(count),
+      :exact,
+      :shortest,
+    ])
     radix = samples.pick(edit rng, samples.radixes)
     rounding = samples.pick(edit rng, Round.all)
     expect_as_modeled(value, choice, radix, rounding, samples.pick(edit rng, Layout.all))

@@ -1,6 +1,6 @@
 // A slow and plain version of `print_as`, written from the ticket's words, on exact fractions.
 import big
-import radix_float { DigitChoice, Float, Layout, Printed, Refusal, Sign }
+import radix_float { DigitChoice, Float, Layout, Numeral, Printed, Refusal, Sign, shortest_numeral }
 import ./model
 import ./model { Fraction }
 
@@ -21,6 +21,7 @@ pub fn print_as(
     :significant(count) => significant(exact, value.sign, radix, count, rounding)
     :places(count) => round(exact, value.sign, radix, -count, rounding)
     :exact => all_digits(exact, radix)
+    :shortest => shortest(value, radix)
   }
 
   (flat, raised) = (plain(number, radix), scientific(number, radix))
@@ -65,6 +66,13 @@ fn all_digits(exact: Fraction, radix: Int) -> Steps {
   zeros = model.digits_of(number.steps, radix).reversed().find_where(digit => digit != 0)
     else panic("the number isn't zero")
   round(exact, :plus, radix, number.place + zeros, :down)
+}
+
+// The ticket says that these are chosen as before, and shortest.tests checks how that is.
+fn shortest(value: Float, radix: Int) -> Steps {
+  numeral = shortest_numeral(value, radix) else panic("the value is finite")
+  steps = model.magnitude_of(Numeral { ..numeral, exponent: 0 }).top
+  Steps { steps, place: numeral.exponent }
 }
 
 fn scientific(number: Steps, radix: Int) -> Text {
