@@ -85,7 +85,7 @@ fn first_place(significand: Nat, exponent: Int, base: Base) -> Int {
 }
 
 // Returns the whole number that the digits make, down to `place`.
-fn cut(significand: Nat, exponent: Int, base: Base, place: Int) -> Floor {
+pub fn cut(significand: Nat, exponent: Int, base: Base, place: Int) -> Floor {
   if significand.is_zero() { return Floor { whole: Nat(0), is_exact: true } }
 
   width = max(significand.bit_width() + exponent - Int(base.bits_in(place)) + 1, 0)

@@ -92,7 +92,7 @@ fn is_shorter_with_exponent(numeral: Numeral) -> Bool {
   exponent_size + Int(numeral.digits.size > 1) < zeros + Int(numeral.exponent < 0)
 }
 
-fn decimal_size(number: Int) -> Int { Int(number < 0) + 1 + max(number.abs(), 1).ilog10() }
+pub fn decimal_size(number: Int) -> Int { Int(number < 0) + 1 + max(number.abs(), 1).ilog10() }
 
 // The point comes after `whole_digits` digits, if any follow it.
 fn add_digits(edit out: Text, digits: [Int], radix: Int, whole_digits: Int) {

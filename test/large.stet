@@ -1,13 +1,14 @@
 // Runs very long literals, very high precisions and very wide ranges through the package. Each case
 // has an answer that's known without it, and has to finish far sooner than a careless method would.
-import radix_float { Format, Nat, binary64, print, read }
+import radix_float { DigitChoice, Float, Format, InvalidLiteral, Nat, Refusal, binary64 }
+import radix_float { print, print_as, read }
 
 const long = 1_000_000
 const time_limit = 20s
 
 data Failed { name: Text }
 
-fn check(name: Str, is_right: fn() -> Bool fails radix_float.InvalidLiteral) {
+fn check(name: Str, is_right: fn() -> Bool fails InvalidLiteral | Refusal) {
   start = Clock.monotonic()
   passed = is_right()
   elapsed = Clock.monotonic() - start
@@ -58,8 +59,46 @@ fn check_high_precision() {
   })
 }
 
+fn check_long_texts() {
+  half = read("0.5", binary64).value
+  check("a million places, mostly zeros", () => {
+    print_as(half, :places(long - 2)).text == "0.5{"0".repeat(long - 3)}"
+  })
+
+  check("a million places that never end", () => {
+    print_as(half, :places(long - 2), 3, :down).text == "0.{"1".repeat(long - 2)}"
+  })
+
+  check("half a million wide places, mostly zeros", () => {
+    print_as(half, :places(499_000), 1 << 62).text == "0.{1 << 61}{":0".repeat(498_999)}"
+  })
+}
+
+fn is_too_long(value: Float, choice: DigitChoice, radix: Int, limit: Int = long) -> Bool {
+  _ = print_as(value, choice, radix, limit: limit) catch refusal { return refusal == :too_long }
+  false
+}
+
+// Each of these would take minutes if all its digits were worked out first.
+fn check_refusals() {
+  tenth = read("0.1", binary64).value
+  check("too many wide places", () => is_too_long(tenth, :places(450_000), Int.max_value()))
+  check("too many wide digits", () => is_too_long(tenth, :significant(450_000), Int.max_value()))
+
+  bits = 100_000_000
+  format = Format { precision: bits, min_exponent: -(1 << 40), max_exponent: 1 << 40 }
+  above_one = Nat(1).shifted(bits - 1).plus(Nat(1))
+  for exponent in [1 - bits, 0, bits] {
+    value = format.round(:plus, above_one, exponent).value
+    check("too many exact digits", () => is_too_long(value, :exact, 10, 1000))
+    check("too many shortest digits", () => is_too_long(value, :shortest, 10, 1000))
+  }
+}
+
 fn main() {
   check_long_literals()
   check_far_exponents()
   check_high_precision()
+  check_long_texts()
+  check_refusals()
 }

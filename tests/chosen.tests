@@ -189,3 +189,16 @@ test "any value is printed as the model prints it" (seed: u64) {
     expect_as_modeled(value, choice, radix, rounding, samples.pick(edit rng, Layout.all))
   }
 }
+
+// A run of the largest digit takes many characters, and a carry turns it into zeros that take few.
+test "a text that a carry or an early end makes short isn't refused for its first digits" {
+  format = Format { precision: 3000, min_exponent: -9000, max_exponent: 9000 }
+  radix = each(10, 1000, 1 << 32, Int.max_value())
+  short = read("7@{each(-20, 0, 40)}", format, radix, each(Round.down, :up)).value
+  below_one = try format.exact(:plus, Nat(1).shifted(3000).minus(Nat(1)), -3000)
+  for value in [short, below_one] {
+    for choice in [DigitChoice.significant(40), :places(40), :exact, :shortest] {
+      expect_as_modeled(value, choice, radix, :half_even, :automatic)
+    }
+  }
+}
