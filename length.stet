@@ -86,11 +86,12 @@ fn digits_before_more(
   kept = places.cut(significand, exponent, base, place)
   if kept.is_exact { return none }
 
-  // Whatever reads back as the value is less than its last bit away.
+  // Whatever reads back as the value is at most half of its last bit away.
   if choice is :shortest {
-    below = places.cut(significand.minus(Nat(1)), exponent, base, place)
-    above = places.cut(significand.plus(Nat(1)), exponent, base, place)
-    if below.whole != above.whole { return none }
+    halves = significand.shifted(1)
+    below = places.cut(halves.minus(Nat(1)), exponent - 1, base, place)
+    above = places.cut(halves.plus(Nat(1)), exponent - 1, base, place)
+    if below.is_exact or below.whole != above.whole { return none }
   }
 
   digits_of(kept.whole, base)

@@ -93,6 +93,9 @@ fn check_refusals() {
     check("too many exact digits", () => is_too_long(value, :exact, 10, 1000))
     check("too many shortest digits", () => is_too_long(value, :shortest, 10, 1000))
   }
+
+  below_one = format.round(:plus, Nat(1).shifted(bits).minus(Nat(1)), -bits).value
+  check("too many shortest nines", () => is_too_long(below_one, :shortest, 10, 1000))
 }
 
 fn main() {

@@ -202,3 +202,17 @@ test "a text that a carry or an early end makes short isn't refused for its firs
     }
   }
 }
+
+// 10^100 is 5^100 * 2^100, which lies halfway between two values of this precision.
+test "a shortest text that's a tie isn't refused for the value's own digits" {
+  format = Format { precision: 232, min_exponent: -9000, max_exponent: 9000 }
+  for exponent in 90..110 {
+    for rounding in [Round.down, :up] {
+      value = read("1e{exponent}", format, 10, rounding).value
+      expect_as_modeled(value, :shortest, 10, :half_even, :automatic)
+    }
+  }
+
+  tie = read("1e100", format).value
+  expect print_as(tie, :shortest, limit: 5) == inexact("1e100")
+}
