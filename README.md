@@ -1,7 +1,8 @@
 # radix_float
 Reads digit strings in any radix into binary floating-point values of any precision, and prints them
 back. Reading is correctly rounded in seven modes, however long the string, and says whether it
-overflowed or was inexact. Printing uses the fewest digits that read back as the same value.
+overflowed or was inexact. Printing uses the fewest digits that read back as the same value, or else
+the digits, places and layout that you choose.
 
 Add it to a project with `stet add PATH/TO/THIS/FOLDER local/radix_float`. Then:
 
@@ -32,7 +33,8 @@ demo/main.stet is a longer example. Build it with `stet build demo/main.stet -o 
 |-|-|
 | `read(text, format, radix = 10, rounding = :half_even)` | Returns a `Rounded { value, is_inexact, did_overflow }`, or fails with `InvalidLiteral { position, problem }`. |
 | `print(value, radix = 10)` | Returns a literal with the fewest significant digits, which may not have the fewest characters. |
-| `read_numeral(numeral, format, rounding)`, `shortest_numeral(value, radix)` | The same on a `Numeral { sign, radix, digits, exponent }`, for a syntax or a layout of your own. |
+| `print_as(value, choice, radix = 10, rounding = :half_even, layout = :automatic, limit = 1_000_000)` | Returns a `Printed { text, is_inexact }` with the chosen digits, or fails with a `Refusal`. |
+| `read_numeral(numeral, format, rounding)`, `shortest_numeral(value, radix)` | `read` and `print` on a `Numeral { sign, radix, digits, exponent }`, for a syntax or a layout of your own. |
 | `format.exact(sign, significand, exponent)` | Makes the value significand * 2^exponent, or returns none if the format can't hold it. |
 | `format.round(sign, significand, exponent, rounding)`, `value.round_to(format, rounding)` | Round to a format, and return a `Rounded`. |
 | `format.zero(sign)`, `format.largest(sign)`, `format.infinity(sign)` | Make those values. |
@@ -74,6 +76,63 @@ writes a power of the radix only where that's shorter, as in `100`, `1e3`, `0.01
 power of two only where that saves a significant digit, which it can in radix 4, 8 and 16. So in radix 16,
 1.5 is `3p-1` and 17 is `11`. `shortest_numeral` gives the digits that need no power of two.
 
+## Choosing the digits
+`print_as` rounds a value's exact number once, so binary64's 2.675, which is a little less than that, is `2.67`.
+
+```stet
+import local/radix_float { binary16, binary64, print_as, read }
+
+fn main() {
+  for measurement in ["2.675", "0.125", "-0.001", "999.96"] {
+    value = read(measurement, binary64).value
+    fixed = print_as(value, :places(2)).text  // This fails with a Refusal if it's too long.
+    scientific = print_as(value, :significant(4), layout: :scientific).text
+    Console.print("{fixed.pad_start(6)}  {scientific.pad_start(9)}")
+  }
+
+  largest = read("65504", binary16).value
+  Console.print(print_as(largest, :exact).text)  // 65504
+  Console.print("{print_as(largest, :shortest).is_inexact}")  // true, since the text is 65500
+}
+```
+
+The loop prints a column of measurements in each layout:
+
+```text
+  2.67    2.675e0
+  0.12   1.250e-1
+ -0.00  -1.000e-3
+999.96    1.000e3
+```
+
+| `DigitChoice` | Gives |
+|-|-|
+| `:significant(count)` | Exactly that many significant digits, one or more, with any zeros at the end. |
+| `:places(count)` | Exactly that many places after the point, always in the plain layout. With zero there's no point. |
+| `:exact` | All of the value's significant digits. |
+| `:shortest` | The digits of `shortest_numeral`: the fewest that read back without a `p` exponent. |
+
+The first two are rounded in the chosen mode, and the format's range doesn't limit the text. A tie to even
+makes the kept digits an even whole number, which in an odd radix needn't end in an even digit.
+`is_inexact` says whether the text's number differs from the value.
+
+| `Layout` | Writes | 1500 and 0.015, to two digits |
+|-|-|-|
+| `:plain` | No exponent | `1500`, `0.015` |
+| `:scientific` | One digit before the point, and always an exponent | `1.5e3`, `1.5e-2` |
+| `:automatic` | Whichever has fewer characters, and plain on a tie | `1500`, `0.015` |
+
+None writes a `p` exponent. A negative value keeps its sign even if every digit is zero. An infinity is
+written as `print` writes it, and is exact.
+
+| `Refusal`, the first that applies | Means |
+|-|-|
+| `:count_too_small` | Fewer than one digit, or fewer than zero places, were chosen. |
+| `:endless_digits` | The exact digits never end, as with a fraction in an odd radix. |
+| `:too_long` | The text would have more than `limit` characters, sign included. |
+
+The limit is what protects your memory, so don't raise it beyond a text that you could hold.
+
 ## Cost
 About as many digits and bits are used as the answer needs, so a long literal usually costs one pass over
 it, an exponent costs about its logarithm, and a subnormal only costs the bits that it has.
@@ -82,12 +141,20 @@ These times are from bench/main.stet and test/large.stet, on one server core.
 | Job | Time |
 |-|-|
 | Reading or printing binary64 in decimal | 0.1 to 0.2 µs |
+| Printing binary64 to two places or 17 digits | 0.2 to 0.4 µs |
 | Reading or printing binary128 | 0.5 to 1.1 µs |
 | Reading a million digits, in range or far outside it | 2 to 7 ms |
+| Printing a million places that are mostly zeros | 10 ms |
+| Printing a million places that never end, in radix 3 | 0.3 s |
 | A million digits that all matter, because they follow an endless tie in an odd radix | 0.3 s |
 | Reading and printing 300,000 digits at a precision of a million bits | 0.2 to 1 s |
 
-The last two grow with about the 1.6th power of their size, so limit the length of text that you don't trust.
+The last three grow with about the 1.6th power of their size, so limit the length of text that you don't trust.
+
+`print_as` usually refuses a text that's far too long at once, from its count of digits. The count can't tell
+how wide digits are above radix 36, where a shortest text ends, or how many zeros end a whole number. Then
+ever longer samples of the first digits are measured, which costs about as much as a text that fits, and a
+few passes over the significand for each sample. A digit costs by its radix's bits, even if it's written short.
 
 Limit a precision that you don't trust too, since `Format.checked` accepts more bits than memory can hold.
 Every normal value takes all of its precision's bits. That includes 1, and the largest value that an overflow
@@ -121,6 +188,7 @@ Checked on every call: each value that's made fits its format, and each numeral'
 
 Only tested:
 - That the nearest of several shortest literals is printed, and when an exponent is written.
+- `print_as`.
 - Which problem an error names, and exactly where.
 - `from_f64`, `to_f64`, the ready-made formats, showing a `Nat`, and the other costs above.
 

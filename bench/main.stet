@@ -1,5 +1,5 @@
 // Times everyday conversions, beside the language's own where it has one.
-import radix_float { Float, Format, binary64, binary128, print, read }
+import radix_float { Float, Format, binary64, binary128, print, print_as, read }
 import random
 import extra/timing
 
@@ -26,6 +26,16 @@ fn main() {
     bench.time("read binary128, 17 digits", timing.inputs(long), text => read(text, binary128))
     bench.time("print binary64, 6 digits", timing.inputs(short_values), value => print(value))
     bench.time("print binary64, 17 digits", timing.inputs(long_values), value => print(value))
+    bench.time(
+      "print_as, 2 places",
+      timing.inputs(short_values),
+      value => print_as(value, :places(2)),
+    )
+    bench.time(
+      "print_as, 17 digits",
+      timing.inputs(long_values),
+      value => print_as(value, :significant(17)),
+    )
     bench.time("print an F64, 17 digits", timing.inputs(numbers), number => "{number}")
     bench.time("print binary64, radix 7", timing.inputs(long_values), value => print(value, 7))
     bench.time("print binary128, 17 digits", timing.inputs(wide_values), value => print(value))
