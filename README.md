@@ -141,7 +141,7 @@ These times are from bench/main.stet and test/large.stet, on one server core.
 | Job | Time |
 |-|-|
 | Reading or printing binary64 in decimal | 0.1 to 0.2 µs |
-| Printing binary64 to two places or 17 digits | 0.2 to 0.4 µs |
+| Printing binary64 to two places or 17 digits | 0.1 to 0.3 µs |
 | Reading or printing binary128 | 0.5 to 1.1 µs |
 | Reading a million digits, in range or far outside it | 2 to 7 ms |
 | Printing a million places that are mostly zeros | 10 ms |
@@ -172,23 +172,33 @@ Proved, for every format, radix, mode and length:
   answer of `shortest_numeral`.
 - No literal with fewer significant digits than `print` wrote reads back as that value, and no numeral with
   fewer digits than `shortest_numeral` gave. Zero counts as one digit.
+- Whatever `print_as` returns is a literal with the value's sign, and is called inexact when its number differs
+  from the value, and only then. For chosen digits or places, that number is what rounding the exact value once
+  gives, and chosen places are all written. An exact or shortest text reads back as the identical value, in
+  every layout.
+- `print_as` refuses a count that's too small, ahead of any other refusal, and calls no other count too small.
+  Its other two refusals are only tested.
 - Two values of a format that have the same sign and size are identical.
 - A number that's four bits or more outside the format's range is settled from its first word of digits,
   once they've been collected, and no power of the radix is worked out.
 - `Nat`'s comparison, sums, differences, shifts, products, quotients and tests of bits are exact.
 
 grammar.stet says what a literal means and which of its digits are significant. `Rounded.is_rounding_of` in
-float.stet, with `rounds_past` in rounding.stet, says what rounding is. The proofs are only as right as those
-are. proved.stet has the round trip and shortness.
+float.stet, with `rounds_past` in rounding.stet, says what rounding is. `DigitChoice.is_met_by` in
+choice.stet says what each choice of digits asks for. The proofs are only as right as those are.
+proved.stet has the round trips and shortness.
 
 The proofs are about calls that return. Apart from the parser's own code, it's only tested that a call ends
 and doesn't panic.
 
-Checked on every call: each value that's made fits its format, and each numeral's digits fit its radix.
+Checked on every call: each value that's made fits its format, each numeral's digits fit its radix, and a
+text from `print_as` is within its limit.
 
 Only tested:
 - That the nearest of several shortest literals is printed, and when an exponent is written.
-- `print_as`.
+- That `print_as` only refuses digits that really never end and texts that really are too long, in that order,
+  and does so cheaply. Also its layouts, the zeros that it writes at the end of significant digits, and that
+  its shortest text has the digits of `shortest_numeral`.
 - Which problem an error names, and exactly where.
 - `from_f64`, `to_f64`, the ready-made formats, showing a `Nat`, and the other costs above.
 

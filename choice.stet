@@ -1,4 +1,8 @@
 // What a caller can ask of `print_as`, and what it answers.
+import ./arithmetic/fraction
+import ./float { Float }
+import ./grammar { Written }
+import ./rounding as rules
 
 // Which digits to print.
 pub type DigitChoice = significant(Int) | places(Int) | exact | shortest
@@ -22,5 +26,28 @@ pub fn DigitChoice.has_too_small_count(self) -> Bool {
     :significant(count) => count < 1
     :places(count) => count < 0
     :exact | :shortest => false
+  }
+}
+
+// Whether a literal is what this choice asks of a finite value.
+internal spec fn DigitChoice.is_met_by(
+  self,
+  written: Written,
+  value: Float,
+  radix: Int,
+  rounding: Round,
+) -> Bool {
+  require radix >= 2
+
+  :finite(significand, exponent) = value.magnitude else return false
+  size = fraction.scaled(significand.value(), 2, exponent)
+  match self {
+    :significant(count) =>
+      rules.rounds_to_digits(size, written.size(radix), radix, count, value.sign, rounding)
+    :places(count) => written.places == count
+      and written.exponent == 0
+      and rules.rounds_to_place(size, written.number, radix, -count, value.sign, rounding)
+    :exact => value.is_exactly(written.size(radix))
+    :shortest => value.is_nearest_to(written.size(radix))
   }
 }

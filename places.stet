@@ -1,20 +1,57 @@
 // Rounds a value to a place in a radix. The digit in place p is worth radix^p, and each function
 // takes its value as significand * 2^exponent.
+part proofs/places
+
+import ./arithmetic/approximation
+import ./arithmetic/fraction
+import ./arithmetic/fraction { Fraction, scaled }
 import ./arithmetic/nat { Nat }
+import ./arithmetic/positional
+import ./arithmetic/positional { are_digits, number_of }
 import ./base { Base }
+import ./float
 import ./rounding as rules
 import ./rounding { Dropped, Sign }
+import ./scale as scales
 import ./scale { Floor, Scale }
 import ./shortest { digits_of }
+import ./writer
 
 // The number digits * radix^exponent, and whether that differs from the value.
 pub data Chosen { digits: List<Int>, exponent: Int, is_inexact: Bool }
 
+// Whether these are digits of the radix, and `is_inexact` is right for a value of this size.
+pub spec fn Chosen.is_honest(self, size: Fraction, radix: Int) -> Bool {
+  radix >= 2
+    and @digits.size >= 1
+    and are_digits(@digits, radix)
+    and number_of(@digits, radix) >= 0
+    and @is_inexact == (size.compare(scaled(number_of(@digits, radix), radix, @exponent)) != 0)
+}
+
+// Whether a number has no digits but zeros below a place.
+pub spec fn ends_by(size: Fraction, radix: Int, place: Int) -> Bool {
+  require radix >= 2
+
+  units = size.times_power(radix, -place)
+  units.top % units.bottom == 0
+}
+
 // Returns all the significant digits. They have to end.
 pub fn exact(significand: Nat, exponent: Int, base: Base) -> Chosen {
+  spec size = scaled(significand.value(), 2, exponent)
+
+  claim result.is_honest(size, base.radix) and not result.is_inexact
+
   end = end_place(significand, exponent, base) else panic("the digits end")
   var chosen = round_to_place(:plus, significand, exponent, base, end, :down)
-  while chosen.digits.size > 1 and chosen.digits.last() == 0 { chosen.drop_zero() }
+  while chosen.digits.size > 1 and chosen.digits.last() == 0 {
+    invariant chosen.is_honest(size, base.radix) and not chosen.is_inexact
+
+    proof last_zero_adds_nothing(size, chosen.digits, base.radix, chosen.exponent)
+    chosen.drop_zero()
+  }
+
   chosen
 }
 
@@ -27,11 +64,40 @@ pub fn round_to_count(
   count: Int,
   rounding: Round,
 ) -> Chosen {
+  proved require count >= 1
+
+  spec size = scaled(significand.value(), 2, exponent)
+  spec radix = base.radix
+
+  claim result.is_honest(size, radix) and result.digits.size == count
+  claim every rounded: Fraction {
+    if rounded.compare(scaled(number_of(result.digits, radix), radix, result.exponent)) == 0 {
+      rules.rounds_to_digits(size, rounded, radix, count, sign, rounding)
+    }
+  }
+
   place = first_place(significand, exponent, base) - count + 1
   var chosen = round_to_place(sign, significand, exponent, base, place, rounding)
+  spec (digits, steps) = (chosen.digits, number_of(chosen.digits, radix))
+  proof if significand.value() > 0 {
+    only_a_carry_adds_a_digit(size, digits, radix, place, count, sign, rounding)
+  }
 
   // A carry into a new place leaves a zero too many at the end.
-  if chosen.digits.size > count { chosen.drop_zero() }
+  if chosen.digits.size > count {
+    proof last_zero_adds_nothing(size, digits, radix, place)
+    chosen.drop_zero()
+  }
+
+  prove every rounded: Fraction {
+    if rounded.compare(scaled(number_of(chosen.digits, radix), radix, chosen.exponent)) == 0 {
+      rules.rounds_to_digits(size, rounded, radix, count, sign, rounding)
+    }
+  } by {
+    if digits.size > count { last_zero_adds_nothing(rounded, digits, radix, place) }
+    place_gives_digits(size, rounded, rules.Multiple { steps, place }, radix, count, sign, rounding)
+  }
+
   chosen
 }
 
@@ -49,6 +115,15 @@ pub fn round_to_place(
   place: Int,
   rounding: Round,
 ) -> Chosen {
+  spec size = scaled(significand.value(), 2, exponent)
+  spec radix = base.radix
+
+  claim result.is_honest(size, radix) and result.exponent == place
+  claim rules.rounds_to_place(size, number_of(result.digits, radix), radix, place, sign, rounding)
+  claim if ends_by(size, radix, place) { not result.is_inexact }
+  claim result.digits[0] != 0 or number_of(result.digits, radix) == 0
+  claim if significand.value() == 0 { result.digits.size == 1 + max(-place, 0) }
+
   // The zeros after the value's last digit take no arithmetic.
   last = max(place, end_place(significand, exponent, base) else place)
   doubled = cut(significand, exponent + 1, base, last)
@@ -56,17 +131,57 @@ pub fn round_to_place(
   dropped = Dropped.of_bits(doubled.whole.is_odd(), not doubled.is_exact)
   is_raised = rules.rounds_away(rounding, sign, kept.is_odd(), dropped)
   var digits = digits_of(kept.plus(Nat(u64(Int(is_raised)))), base)
+  proof positional.digits_are_bounded(digits, radix)
+  prove if significand.value() == 0 {
+    last == max(place, 0) and kept.value() == 0 and not is_raised and digits.is_empty()
+  }
+
   if digits.is_empty() { digits.push(0) }
+  spec (unpadded, steps) = (digits, kept.value() + Int(is_raised))
+  prove number_of(unpadded, radix) == steps
   digits.grow_by(last - place, 0)
+  proof {
+    cut_is_floor(significand.value(), exponent, radix, last, 1, doubled)
+    halves_decide(
+      size.times_power(radix, -last),
+      doubled.whole.value(),
+      doubled.is_exact,
+      sign,
+      rounding,
+    )
+    counted_in_units(size, steps, radix, last)
+    writer.zeros_behind(unpadded, digits, radix)
+    if last > place {
+      zeros_change_nothing(size, steps, radix, last, last - place, sign, rounding)
+    }
+  }
+
   Chosen { digits, exponent: place, is_inexact: dropped != :nothing }
 }
 
 // Returns a place below which all the digits are zeros, or none if they never end. It's the place
 // of the last digit that isn't zero, unless it's 0.
 pub fn end_place(significand: Nat, exponent: Int, base: Base) -> Int? {
+  claim if significand.value() == 0 { result == 0 }
+  claim if result is some(end) {
+    ends_by(scaled(significand.value(), 2, exponent), base.radix, end)
+  }
+
   if significand.is_zero() { return 0 }
 
   lowest_bit = exponent + significand.trailing_zeros()
+  proof {
+    zeros = lowest_bit - exponent
+    prove zeros >= 0 and significand.value() % pow2(zeros) == 0
+    if lowest_bit >= 0 {
+      twos_end_digits(significand.value(), exponent, zeros, base, 0)
+    }
+
+    if base.twos > 0 and (lowest_bit < 0 or base.odd_part == 1) {
+      twos_end_digits(significand.value(), exponent, zeros, base, lowest_bit.floor_div(base.twos))
+    }
+  }
+
   if lowest_bit >= 0 and base.odd_part > 1 { return 0 }
   if base.twos == 0 { none } else { lowest_bit.floor_div(base.twos) }
 }
@@ -78,17 +193,40 @@ pub fn rough_first_place(significand: Nat, exponent: Int, base: Base) -> Int {
 
 // Returns the place of the first digit, which is 0 for zero.
 fn first_place(significand: Nat, exponent: Int, base: Base) -> Int {
+  spec size = scaled(significand.value(), 2, exponent)
+
+  claim if significand.value() == 0 {
+    result == 0
+  } else {
+    size.top > 0 and rules.begins_at(size, base.radix, result)
+  }
+
   if significand.is_zero() { return 0 }
 
   rough = rough_first_place(significand, exponent, base)
-  rough + digits_of(cut(significand, exponent, base, rough).whole, base).size - 1
+  leading = cut(significand, exponent, base, rough)
+  digits = digits_of(leading.whole, base)
+  proof {
+    top = exponent + significand.bit_width() - 1
+    float.top_bit(significand.value(), significand.bit_width(), exponent)
+    fraction.compare_chains(scaled(1, base.radix, rough), scaled(1, 2, top), size)
+    cut_is_floor(significand.value(), exponent, base.radix, rough, 0, leading)
+    digits_reach_first_place(size, digits, base.radix, rough, leading.is_exact)
+  }
+
+  rough + digits.size - 1
 }
 
 // Returns the whole number that the digits make, down to `place`.
 pub fn cut(significand: Nat, exponent: Int, base: Base, place: Int) -> Floor {
+  claim result.is_of(scaled(significand.value(), base.radix, -place), exponent)
+  claim if significand.value() == 0 { result.whole.value() == 0 and result.is_exact }
+
   if significand.is_zero() { return Floor { whole: Nat(0), is_exact: true } }
 
   width = max(significand.bit_width() + exponent - Int(base.bits_in(place)) + 1, 0)
   var scale = Scale(base, -place, exponent, width)
-  scale.apply(significand)
+  floor = scale.apply(significand)
+  proof scales.gives_product(scale, base, -place, exponent, significand, floor)
+  floor
 }

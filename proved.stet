@@ -5,6 +5,7 @@ import ./arithmetic/positional
 import ./float
 import ./float { Rounded }
 import ./grammar
+import ./radix_float { DigitChoice, Layout, print_as }
 import ./radix_float {
   Float, Format, Numeral, Radix, Sign, print, read, read_numeral, shortest_numeral,
 }
@@ -70,4 +71,30 @@ pub fn no_shorter_literal_reads_back(value: Float, radix: Radix, text: Str) -> P
       _back.value != value
     }
   )
+}
+
+// Whatever `print_as` gives is a literal. An exact or shortest one reads back as the identical
+// value.
+pub fn chosen_text_reads_back(
+  value: Float,
+  choice: DigitChoice,
+  radix: Radix,
+  rounding: Round,
+  layout: Layout,
+  limit: Int,
+) -> Bool {
+  claim result
+
+  printed = print_as(value, choice, radix, rounding, layout, limit) catch _ { return true }
+  back = read(printed.text, value.format, radix) catch _ { return false }
+  if choice is :significant(_) | :places(_) { return true }
+
+  proof if grammar.meaning(printed.text, radix) is some(:finite(written)) {
+    size = written.size(radix)
+    float.nearest_is_close(value, size)
+    expected = Rounded { value, is_inexact: not value.is_exactly(size), did_overflow: false }
+    float.one_result_is_right(back, expected, size, value.format, value.sign, :half_even)
+  }
+
+  back.value == value and back.is_inexact == printed.is_inexact
 }

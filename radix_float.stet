@@ -130,6 +130,23 @@ pub fn print_as(
   layout: Layout = :automatic,
   limit: Int = default_limit,
 ) -> Printed fails Refusal {
+  claim if succeeds {
+    result.text.size <= limit and match (value.magnitude, grammar.meaning(result.text, radix)) {
+      (:finite(_, _), some(:finite(written))) => written.sign == value.sign
+        and written.twos == 0
+        and choice.is_met_by(written, value, radix, rounding)
+        and result.is_inexact == not value.is_exactly(written.size(radix))
+      (:infinite, some(:infinite(sign))) => sign == value.sign and not result.is_inexact
+      else => false
+    }
+  }
+
+  claim (fails :count_too_small) == match choice {
+    :significant(count) => count <= 0
+    :places(count) => count <= -1
+    :exact | :shortest => false
+  }
+
   if choice.has_too_small_count() { fail :count_too_small }
 
   printed = match value.magnitude {
@@ -154,6 +171,12 @@ pub fn print_as(
 
       numeral = Numeral { sign: value.sign, radix, digits, exponent: place }
       text = writer.finite(numeral, if choice is :places(_) { :plain } else { layout })
+      proof if grammar.meaning(text, radix) is some(:finite(written)) {
+        size = fraction.scaled(significand.value(), 2, exponent)
+        fraction.compare_chains(written.size(radix), numeral.size(), size)
+        float.equals_have_same_nearest(value, written.size(radix), numeral.size())
+      }
+
       Printed { text, is_inexact }
     }
     :infinite => Printed { text: writer.infinity(value.sign, radix), is_inexact: false }
@@ -164,9 +187,21 @@ pub fn print_as(
 }
 
 fn choose_shortest(value: Float, radix: Radix) -> Chosen {
+  claim value.magnitude is :finite(significand, exponent)
+    and result.is_honest(fraction.scaled(significand.value(), 2, exponent), radix)
+    and value.is_nearest_to(
+      fraction.scaled(positional.number_of(result.digits, radix), radix, result.exponent)
+    )
+
   var numeral = shortest_numeral(value, radix) else panic("the value is finite")
-  is_inexact = read_numeral(numeral, value.format).is_inexact
-  Chosen { digits: take numeral.digits, exponent: numeral.exponent, is_inexact }
+  back = read_numeral(numeral, value.format)
+  proof {
+    size = numeral.size()
+    expected = Rounded { value, is_inexact: not value.is_exactly(size), did_overflow: false }
+    float.one_result_is_right(back, expected, size, value.format, value.sign, :half_even)
+  }
+
+  Chosen { digits: take numeral.digits, exponent: numeral.exponent, is_inexact: back.is_inexact }
 }
 
 // Rounds a numeral's exact value to the format.

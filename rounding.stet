@@ -1,5 +1,5 @@
 // Decides which of its two neighbors a number is rounded to.
-import ./arithmetic/fraction { Fraction }
+import ./arithmetic/fraction { Fraction, scaled }
 
 pub type Sign = plus | minus
 
@@ -46,6 +46,52 @@ pub spec fn rounds_past(
     (:half_down, _) => versus_halfway > 0
     (:half_up, _) => versus_halfway >= 0
     (:half_even, _) => versus_halfway > 0 or (versus_halfway == 0 and significand % 2 == 1)
+  }
+}
+
+// Whether a number's size rounds to steps * radix^place, among all the multiples of that power.
+pub spec fn rounds_to_place(
+  size: Fraction,
+  steps: Int,
+  radix: Int,
+  place: Int,
+  sign: Sign,
+  rounding: Round,
+) -> Bool {
+  require radix >= 2
+
+  units = size.times_power(radix, -place)
+  steps >= 0
+    and not rounds_past(units, steps, 0, sign, rounding)
+    and (steps == 0 or rounds_past(units, steps - 1, 0, sign, rounding))
+}
+
+// Whether a number's first digit is the one that's worth radix^place.
+pub spec fn begins_at(size: Fraction, radix: Int, place: Int) -> Bool {
+  require radix >= 2
+
+  size.compare(scaled(1, radix, place)) >= 0 and size.compare(scaled(1, radix, place + 1)) < 0
+}
+
+// The number steps * radix^place.
+pub spec data Multiple { steps: Int, place: Int } where steps >= 0
+
+// Whether `rounded` is what rounding a size at the last of its first `count` digits gives.
+pub spec fn rounds_to_digits(
+  size: Fraction,
+  rounded: Fraction,
+  radix: Int,
+  count: Int,
+  sign: Sign,
+  rounding: Round,
+) -> Bool {
+  require radix >= 2
+
+  if size.top == 0 { return rounded.top == 0 }
+  any near: Multiple {
+    begins_at(size, radix, near.place + count - 1)
+      and rounds_to_place(size, near.steps, radix, near.place, sign, rounding)
+      and rounded.compare(scaled(near.steps, radix, near.place)) == 0
   }
 }
 

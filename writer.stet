@@ -28,6 +28,11 @@ pub fn finite(numeral: Numeral, layout: Layout) -> Text {
     and written.twos == 0
     and written.size(numeral.radix).compare(numeral.size()) == 0
     and written.significant_digits(numeral.radix) <= numeral.digits.size
+    and if layout == :plain and numeral.exponent <= 0 {
+      written.number == number_of(numeral.digits, numeral.radix)
+        and written.places == -numeral.exponent
+        and written.exponent == 0
+    }
 
   Numeral { sign, radix, digits, exponent } = numeral
   whole_digits = digits.size + exponent

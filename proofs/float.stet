@@ -118,7 +118,7 @@ proof fn too_small(size: Fraction, lowest: Int) {
 }
 
 // A number lies between the powers of two that its significand's width gives.
-proof fn top_bit(significand: Int, width: Int, exponent: Int) {
+pub proof fn top_bit(significand: Int, width: Int, exponent: Int) {
   require significand > 0, bits.has_width(significand, width)
 
   spec size = fraction.scaled(significand, 2, exponent)

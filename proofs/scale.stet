@@ -177,7 +177,7 @@ proof fn twos_moved(number: Int, odd: Int, twos: Int, count: Int, m: Int, shift:
   fraction.versus_doubled(scaled(number, odd, count), twos * count, m, -shift)
 }
 
-proof fn power_of_even(odd: Int, twos: Int, count: Int) {
+pub proof fn power_of_even(odd: Int, twos: Int, count: Int) {
   require twos >= 0
 
   claim (odd * pow2(twos)).power(count) == odd.power(count) * Int(2).power(twos * count)

@@ -149,7 +149,7 @@ proof fn literal_reads_back(
 }
 
 // Zeros after a numeral's digits take the place of its exponent.
-proof fn zeros_behind(digits: [Int], padded: [Int], radix: Int) {
+pub proof fn zeros_behind(digits: [Int], padded: [Int], radix: Int) {
   spec zeros = padded.size - digits.size
 
   require radix >= 2, are_digits(digits, radix), zeros >= 0, padded[..digits.size] == digits
