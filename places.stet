@@ -46,8 +46,6 @@ pub fn exact(significand: Nat, exponent: Int, base: Base) -> Chosen {
   end = end_place(significand, exponent, base) else panic("the digits end")
   var chosen = round_to_place(:plus, significand, exponent, base, end, :down)
   while chosen.digits.size > 1 and chosen.digits.last() == 0 {
-    invariant chosen.is_honest(size, base.radix) and not chosen.is_inexact
-
     proof last_zero_adds_nothing(size, chosen.digits, base.radix, chosen.exponent)
     chosen.drop_zero()
   }
@@ -132,9 +130,6 @@ pub fn round_to_place(
   is_raised = rules.rounds_away(rounding, sign, kept.is_odd(), dropped)
   var digits = digits_of(kept.plus(Nat(u64(Int(is_raised)))), base)
   proof positional.digits_are_bounded(digits, radix)
-  prove if significand.value() == 0 {
-    last == max(place, 0) and kept.value() == 0 and not is_raised and digits.is_empty()
-  }
 
   if digits.is_empty() { digits.push(0) }
   spec (unpadded, steps) = (digits, kept.value() + Int(is_raised))
@@ -172,7 +167,6 @@ pub fn end_place(significand: Nat, exponent: Int, base: Base) -> Int? {
   lowest_bit = exponent + significand.trailing_zeros()
   proof {
     zeros = lowest_bit - exponent
-    prove zeros >= 0 and significand.value() % pow2(zeros) == 0
     if lowest_bit >= 0 {
       twos_end_digits(significand.value(), exponent, zeros, base, 0)
     }

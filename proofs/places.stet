@@ -25,7 +25,6 @@ proof fn cut_is_floor(
 
   claim floor.is_of(units, spare)
 
-  prove units == scaled(significand, radix, -place).times_power(2, exponent)
   fraction.versus_doubled(scaled(significand, radix, -place), exponent, floor.whole.value(), -spare)
   fraction.versus_doubled(
     scaled(significand, radix, -place),
@@ -48,10 +47,8 @@ proof fn halves_decide(units: Fraction, halves: Int, is_exact: Bool, sign: Sign,
   claim if units.top % units.bottom == 0 { dropped == :nothing }
 
   fraction.halves(units, kept, 0)
-  fraction.halves(units, kept + 1, 0)
   fraction.versus_falls(units, 2 * kept, 2 * kept + 1, -1)
   fraction.versus_falls(units, 2 * kept + 1, 2 * kept + 2, -1)
-  prove units.has_floor(0, kept, dropped == :nothing)
   whole_is_its_floor(units, kept, dropped == :nothing)
   float.past_is_between(units, kept + 1, 0, sign, rounding)
   if kept > 0 { float.past_is_between(units, kept - 1, 0, sign, rounding) }
@@ -61,10 +58,6 @@ proof fn whole_is_its_floor(units: Fraction, steps: Int, is_exact: Bool) {
   require units.has_floor(0, steps, is_exact)
 
   claim is_exact == (units.top % units.bottom == 0)
-
-  prove steps * units.bottom <= units.top < (steps + 1) * units.bottom
-
-  division_is_unique(units.top, units.bottom, steps, units.top - steps * units.bottom)
 }
 
 // A number that's exact at a place is itself at any place below, in every mode.
@@ -86,7 +79,6 @@ proof fn zeros_change_nothing(
 
   units = size.times_power(radix, zeros - place)
   fraction.smaller_unit(size, steps, radix, place, zeros)
-  counted_in_units(size, padded, radix, place - zeros)
   float.past_is_between(units, padded, 0, sign, rounding)
   if padded > 0 { float.past_is_between(units, padded - 1, 0, sign, rounding) }
 }
@@ -100,21 +92,14 @@ proof fn twos_end_digits(significand: Int, exponent: Int, zeros: Int, base: Base
   claim ends_by(scaled(significand, 2, exponent), base.radix, place)
 
   (odd, twos) = (Int(base.odd_part), base.twos * place)
-  units = scaled(significand, 2, exponent).times_power(base.radix, -place)
   scales.power_of_even(odd, base.twos, place)
   scales.power_of_even(odd, base.twos, -place)
   approximation.power_of_one(place)
-  fraction.power_of_two(twos)
-  fraction.power_of_two(-twos)
   fraction.power_of_two(exponent)
   fraction.power_of_two(-exponent)
   prove base.radix.power(place) == pow2(twos)
   prove base.radix.power(-place) == odd.power(-place) * pow2(-twos)
-  prove units.bottom == pow2(-exponent) * pow2(twos)
-  factor = significand / pow2(zeros) * odd.power(-place)
-  prove units.top == factor * (pow2(zeros) * pow2(exponent) * pow2(-twos))
   spare_twos(zeros, exponent, twos)
-  division_is_unique(units.top, units.bottom, factor * pow2(exponent + zeros - twos), 0)
 }
 
 proof fn spare_twos(zeros: Int, exponent: Int, twos: Int) {
@@ -169,8 +154,6 @@ proof fn digits_reach_first_place(
   claim rules.begins_at(size, radix, place + digits.size - 1)
 
   (units, whole) = (size.times_power(radix, -place), number_of(digits, radix))
-  counted_in_units(size, 1, radix, place)
-  prove digits.size > 0
   positional.digits_are_bounded(digits, radix)
   power_in_units(size, radix, place, digits.size - 1)
   power_in_units(size, radix, place, digits.size)
@@ -199,10 +182,7 @@ proof fn only_a_carry_adds_a_digit(
   (least, most) = (radix.power(count - 1), radix.power(count))
   power_in_units(size, radix, place, count - 1)
   power_in_units(size, radix, place, count)
-  prove steps >= least by {
-    float.past_is_between(units, steps, 0, sign, rounding)
-    if steps < least { fraction.versus_falls(units, steps + 1, least, 0) }
-  }
+  prove steps >= least by { float.past_is_between(units, steps, 0, sign, rounding) }
 
   prove steps <= most by {
     float.past_is_between(units, steps - 1, 0, sign, rounding)
@@ -212,12 +192,6 @@ proof fn only_a_carry_adds_a_digit(
   positional.digits_are_bounded(digits, radix)
   if digits.size < count { power_grows_with_exponent(radix, digits.size, count - 1) }
   if digits.size > count + 1 { power_grows_with_exponent(radix, count + 1, digits.size - 1) }
-  if digits.size == count + 1 {
-    front = number_of(digits[..count], radix)
-    prove front * radix + digits[count] == least * radix
-    index_splits(front, digits[count], radix)
-    index_splits(least, 0, radix)
-  }
 }
 
 proof fn place_gives_digits(
@@ -234,8 +208,4 @@ proof fn place_gives_digits(
   require rules.rounds_to_place(size, near.steps, radix, near.place, sign, rounding)
 
   claim rules.rounds_to_digits(size, rounded, radix, count, sign, rounding)
-
-  if size.top == 0 and near.steps > 0 {
-    float.past_is_between(size.times_power(radix, -near.place), near.steps - 1, 0, sign, rounding)
-  }
 }
