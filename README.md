@@ -146,15 +146,18 @@ These times are from bench/main.stet and test/large.stet, on one server core.
 | Reading a million digits, in range or far outside it | 2 to 7 ms |
 | Printing a million places that are mostly zeros | 10 ms |
 | Printing a million places that never end, in radix 3 | 0.3 s |
+| Printing a million digits of 2^(10^15) | 11 s, measured by hand |
 | A million digits that all matter, because they follow an endless tie in an odd radix | 0.3 s |
 | Reading and printing 300,000 digits at a precision of a million bits | 0.2 to 1 s |
 
-The last three grow with about the 1.6th power of their size, so limit the length of text that you don't trust.
+The last four grow with about the 1.6th power of their size, so limit the length of text that you don't trust.
 
 `print_as` usually refuses a text that's far too long at once, from its count of digits. The count can't tell
 how wide digits are above radix 36, where a shortest text ends, or how many zeros end a whole number. Then
 ever longer samples of the first digits are measured, which costs about as much as a text that fits, and a
-few passes over the significand for each sample. A digit costs by its radix's bits, even if it's written short.
+few passes over the significand for each sample. Under the default limit, that took about a second in radix
+2^63 - 1, or 16 s with an exponent of 10^15, so pass a lower limit for requests that you don't trust.
+A digit costs by its radix's bits, even if it's written short.
 
 Limit a precision that you don't trust too, since `Format.checked` accepts more bits than memory can hold.
 Every normal value takes all of its precision's bits. That includes 1, and the largest value that an overflow
