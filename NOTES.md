@@ -1,7 +1,9 @@
 # Notes
 
 ## Open questions about the spec
-None.
+- **Should unsigned zeros also take the sign off an exact or shortest minus zero?** The ticket asks for
+  no sign on any text whose digits are all zero, but `0` wouldn't read back as minus zero, which rule 9
+  requires. So those two choices still give `-0`. Dropping that sign would need an exception to rule 9.
 
 ## Rules that must always hold
 1. Reading gives what rounding the exact value once would give, in the chosen mode, however long
@@ -18,6 +20,8 @@ None.
 9. Every printed text is a literal that the package reads. An exact or shortest one reads back as
    the identical value, in every layout.
 10. A request to print that's far over its limit is refused cheaply, and never crashes the caller.
+11. A negative value's text keeps its minus sign if any of its digits isn't zero.
+12. Asking for unsigned zeros changes nothing in a text but that one sign.
 
 ## Other rules
 - There's no NaN. `nan` isn't a literal unless its letters are digits, and a NaN from the machine is
@@ -36,3 +40,5 @@ None.
   over the limit. Under a limit of zero or less, every text is too long.
 - A text of more than 2^48 characters is too long under any limit, since the language can't hold it.
 - An exact or shortest text ignores the rounding mode, and one of chosen places ignores the layout.
+- With unsigned zeros, a text of chosen digits or places has no minus sign if its digits are all zero
+  after rounding, and the limit doesn't count the sign that's left off.
