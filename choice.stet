@@ -29,6 +29,15 @@ pub fn DigitChoice.has_too_small_count(self) -> Bool {
   }
 }
 
+// Whether unsigned zeros apply to these digits. An exact or shortest text has to read back as the
+// identical value, so it needs its sign even for a zero.
+pub fn DigitChoice.may_drop_sign(self, digits: [Int]) -> Bool {
+  match self {
+    :significant(_) | :places(_) => digits.all(digit => digit == 0)
+    :exact | :shortest => false
+  }
+}
+
 // Whether a literal is what this choice asks of a finite value.
 internal spec fn DigitChoice.is_met_by(
   self,
@@ -50,4 +59,15 @@ internal spec fn DigitChoice.is_met_by(
     :exact => value.is_exactly(written.size(radix))
     :shortest => value.is_nearest_to(written.size(radix))
   }
+}
+
+// The sign that a finite value's literal should have.
+internal spec fn DigitChoice.sign_for(
+  self,
+  written: Written,
+  value: Float,
+  unsigned_zeros: Bool,
+) -> rules.Sign {
+  is_chosen_zero = self is :significant(_) | :places(_) and written.number == 0
+  if unsigned_zeros and is_chosen_zero { :plus } else { value.sign }
 }

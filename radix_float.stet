@@ -121,7 +121,8 @@ pub fn print(value: Float, radix: Radix = 10) -> Text {
 }
 
 // Returns a literal with the chosen digits, which never has a `p` exponent. It's refused if it
-// would have more than `limit` characters.
+// would have more than `limit` characters. With `unsigned_zeros`, chosen digits or places that are
+// all zero have no minus sign.
 pub fn print_as(
   value: Float,
   choice: DigitChoice,
@@ -129,11 +130,12 @@ pub fn print_as(
   rounding: Round = :half_even,
   layout: Layout = :automatic,
   limit: Int = default_limit,
+  unsigned_zeros: Bool = false,
 ) -> Printed fails Refusal {
   claim if succeeds {
     result.text.size <= limit and match (value.magnitude, grammar.meaning(result.text, radix)) {
-      (:finite(_, _), some(:finite(written))) => written.sign == value.sign
-        and written.twos == 0
+      (:finite(_, _), some(:finite(written))) => written.twos == 0
+        and written.sign == choice.sign_for(written, value, unsigned_zeros)
         and choice.is_met_by(written, value, radix, rounding)
         and result.is_inexact == not value.is_exactly(written.size(radix))
       (:infinite, some(:infinite(sign))) => sign == value.sign and not result.is_inexact
@@ -169,7 +171,8 @@ pub fn print_as(
         :shortest => choose_shortest(value, radix)
       }
 
-      numeral = Numeral { sign: value.sign, radix, digits, exponent: place }
+      sign = if unsigned_zeros and choice.may_drop_sign(digits) { Sign.plus } else { value.sign }
+      numeral = Numeral { sign, radix, digits, exponent: place }
       text = writer.finite(numeral, if choice is :places(_) { :plain } else { layout })
       proof if grammar.meaning(text, radix) is some(:finite(written)) {
         size = fraction.scaled(significand.value(), 2, exponent)

@@ -69,6 +69,11 @@ fn check_long_texts() {
     print_as(half, :places(long - 2), 3, :down).text == "0.{"1".repeat(long - 2)}"
   })
 
+  check("a million unsigned zeros", () => {
+    tiny = read("-1e-{2 * long}", Format { ..binary64, min_exponent: -(1 << 40) }).value
+    print_as(tiny, :places(long - 2), unsigned_zeros: true).text == "0.{"0".repeat(long - 2)}"
+  })
+
   check("half a million wide places, mostly zeros", () => {
     print_as(half, :places(499_000), 1 << 62).text == "0.{1 << 61}{":0".repeat(498_999)}"
   })

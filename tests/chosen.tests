@@ -12,8 +12,8 @@ const far = 1_000_000_000_000_000
 
 fn double(text: Str) -> Float { read(text, binary64).value }
 
-fn power_of_two(exponent: Int) -> Float {
-  wide.exact(:plus, Nat(1), exponent) else panic("the power is in range")
+fn power_of_two(exponent: Int, sign: Sign = :plus) -> Float {
+  wide.exact(sign, Nat(1), exponent) else panic("the power is in range")
 }
 
 fn exact(text: Str) -> Printed { Printed { text, is_inexact: false } }
@@ -133,8 +133,57 @@ test "far exponents are settled at once" {
   expect print_as(power_of_two(-far), :places(2), rounding: :up) == inexact("0.01")
 }
 
+test "unsigned zeros go by the digits of the negative number, once it's rounded" {
+  tiny = double("-0.001")
+  expect print_as(tiny, :places(2), unsigned_zeros: true) == inexact("0.00")
+  expect print_as(tiny, :places(2), rounding: :floor, unsigned_zeros: true) == inexact("-0.01")
+  expect print_as(tiny, :places(2), rounding: :ceiling, unsigned_zeros: true) == inexact("0.00")
+  expect print_as(tiny, :places(2), unsigned_zeros: false) == inexact("-0.00")
+
+  half = double("-0.5")
+  expect print_as(half, :places(0), unsigned_zeros: true) == inexact("0")
+  expect print_as(half, :places(0), rounding: :half_up, unsigned_zeros: true) == inexact("-1")
+  expect print_as(double("-0.999"), :places(0), 10, :down, unsigned_zeros: true) == inexact("0")
+  expect print_as(double("-0.005"), :places(2), unsigned_zeros: true) == inexact("-0.01")
+  expect print_as(double("-0.05"), :places(2), unsigned_zeros: true) == inexact("-0.05")
+  expect print_as(power_of_two(-far, :minus), :places(2), unsigned_zeros: true) == inexact("0.00")
+}
+
+test "significant digits only lose the sign of minus zero" {
+  zero = double("-0")
+  expect print_as(zero, :significant(3), unsigned_zeros: true) == exact("0.00")
+  expect print_as(zero, :significant(3), layout: :scientific, unsigned_zeros: true)
+    == exact("0.00e0")
+  expect print_as(double("-0.001"), :significant(1), unsigned_zeros: true) == inexact("-1e-3")
+}
+
+test "zeros are unsigned in any radix" {
+  expect print_as(double("-0.0001"), :places(2), 60, unsigned_zeros: true) == inexact("0.0:0")
+  expect print_as(double("-0.125"), :places(2), 2, unsigned_zeros: true) == inexact("0.00")
+  expect print_as(double("-0.0625"), :places(1), 16, unsigned_zeros: true) == exact("-0.1")
+}
+
+test "the limit doesn't count a sign that's left off" {
+  tiny = double("-0.001")
+  expect print_as(tiny, :places(2), limit: 4, unsigned_zeros: true) == inexact("0.00")
+  expect print_as(tiny, :places(2), limit: 3, unsigned_zeros: true) fails :too_long
+  expect print_as(tiny, :places(2), limit: 4) fails :too_long
+}
+
+test "unsigned zeros leave minus infinity and a positive value alone" {
+  expect print_as(double("-inf"), :places(2), unsigned_zeros: true) == exact("-inf")
+  expect print_as(double("0.001"), :places(2), unsigned_zeros: true) == inexact("0.00")
+}
+
+test "an exact or shortest minus zero keeps its sign, so that it reads back" {
+  choice: DigitChoice = each(:exact, :shortest)
+  expect print_as(double("-0"), choice, unsigned_zeros: true) == exact("-0")
+  expect print_as(double("-0"), choice, layout: :scientific, unsigned_zeros: true) == exact("-0e0")
+  expect print_as(double("-0"), choice, limit: 1, unsigned_zeros: true) fails :too_long
+}
+
 // The text also has to be a literal, be given under a limit of its length, and be refused under
-// less.
+// less. That's tried with unsigned zeros and without.
 fn expect_as_modeled(
   value: Float,
   choice: DigitChoice,
@@ -142,17 +191,28 @@ fn expect_as_modeled(
   rounding: Round,
   layout: Layout,
 ) {
-  expected = print_model.print_as(value, choice, radix, rounding, layout) catch refusal {
-    expect refusal == :endless_digits
-    expect print_as(value, choice, radix, rounding, layout) fails :endless_digits
-    return
-  }
+  for unsigned in [false, true] {
+    expected = print_model.print_as(
+      value, choice, radix, rounding, layout, unsigned,
+    ) catch refusal {
+      expect refusal == :endless_digits
+      expect print_as(
+        value,
+        choice,
+        radix,
+        rounding,
+        layout,
+        unsigned_zeros: unsigned,
+      ) fails :endless_digits
+      continue
+    }
 
-  size = expected.text.size
-  expect print_as(value, choice, radix, rounding, layout, size) == expected
-  expect print_as(value, choice, radix, rounding, layout, size - 1) fails :too_long
-  back = read(expected.text, value.format, radix).value
-  if choice is :exact | :shortest { expect back == value }
+    size = expected.text.size
+    expect print_as(value, choice, radix, rounding, layout, size, unsigned) == expected
+    expect print_as(value, choice, radix, rounding, layout, size - 1, unsigned) fails :too_long
+    back = read(expected.text, value.format, radix).value
+    if choice is :exact | :shortest { expect back == value }
+  }
 }
 
 test "every value of a tiny format is printed as the model prints it" {

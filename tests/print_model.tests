@@ -14,6 +14,7 @@ pub fn print_as(
   radix: Int,
   rounding: Round,
   layout: Layout,
+  unsigned_zeros: Bool,
 ) -> Printed {
   (significand, exponent) = model.finite_part(value) else panic("the value is finite")
   exact = model.whole(significand).times_power(2, exponent)
@@ -28,9 +29,11 @@ pub fn print_as(
   is_plain =
     choice is :places(_) or layout == :plain or (layout == :automatic and flat.size <= raised.size)
   unsigned = if is_plain { flat } else { raised }
+  must_read_back = choice is :exact | :shortest
+  is_unsigned_zero = unsigned_zeros and number.steps.is_zero() and not must_read_back
 
   Printed {
-    text: "{if value.sign == :minus { "-" } else { "" }}{unsigned}",
+    text: "{if value.sign == :minus and not is_unsigned_zero { "-" } else { "" }}{unsigned}",
     is_inexact: model.whole(number.steps).times_power(radix, number.place).compare(exact) != 0,
   }
 }
