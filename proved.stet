@@ -74,7 +74,7 @@ pub fn no_shorter_literal_reads_back(value: Float, radix: Radix, text: Str) -> P
 }
 
 // Whatever `print_as` gives is a literal. An exact or shortest one reads back as the identical
-// value.
+// value, even if unsigned zeros are asked for.
 pub fn chosen_text_reads_back(
   value: Float,
   choice: DigitChoice,
@@ -82,10 +82,14 @@ pub fn chosen_text_reads_back(
   rounding: Round,
   layout: Layout,
   limit: Int,
+  unsigned_zeros: Bool,
 ) -> Bool {
   claim result
 
-  printed = print_as(value, choice, radix, rounding, layout, limit) catch _ { return true }
+  printed = print_as(value, choice, radix, rounding, layout, limit, unsigned_zeros) catch _ {
+    return true
+  }
+
   back = read(printed.text, value.format, radix) catch _ { return false }
   if choice is :significant(_) | :places(_) { return true }
 
@@ -97,4 +101,29 @@ pub fn chosen_text_reads_back(
   }
 
   back.value == value and back.is_inexact == printed.is_inexact
+}
+
+// A text that reads as anything but zero, in any format and mode, has the value's sign.
+pub fn only_zero_loses_its_sign(
+  value: Float,
+  choice: DigitChoice,
+  radix: Radix,
+  rounding: Round,
+  layout: Layout,
+  limit: Int,
+  unsigned_zeros: Bool,
+) -> ProofOnly<Bool> {
+  claim result
+
+  _printed = print_as(value, choice, radix, rounding, layout, limit, unsigned_zeros) catch _ {
+    return proof_only(true)
+  }
+
+  proof_only(
+    match grammar.meaning(_printed.text, radix) {
+      some(:finite(written)) => written.number == 0 or written.sign == value.sign
+      some(:infinite(sign)) => sign == value.sign
+      none => false
+    }
+  )
 }

@@ -176,6 +176,15 @@ pub fn print_as(
       text = writer.finite(numeral, if choice is :places(_) { :plain } else { layout })
       proof if grammar.meaning(text, radix) is some(:finite(written)) {
         size = fraction.scaled(significand.value(), 2, exponent)
+        positional.digits_are_bounded(numeral.digits, radix)
+        fraction.zeros_match(
+          written.number,
+          written.exponent - written.places,
+          positional.number_of(numeral.digits, radix),
+          place,
+          radix,
+        )
+        prove written.sign == choice.sign_for(written, value, unsigned_zeros)
         fraction.compare_chains(written.size(radix), numeral.size(), size)
         float.equals_have_same_nearest(value, written.size(radix), numeral.size())
       }

@@ -143,6 +143,15 @@ pub proof fn compare_same_unit(m: Int, n: Int, base: Int, exponent: Int) {
     == if m < n { -1 } else { Int(m > n) }
 }
 
+// If two numbers are equal, then both significands are zero or neither is.
+pub proof fn zeros_match(m: Int, m_exponent: Int, n: Int, n_exponent: Int, base: Int) {
+  require m >= 0, n >= 0, base >= 1
+
+  claim if scaled(m, base, m_exponent).compare(scaled(n, base, n_exponent)) == 0 {
+    (m == 0) == (n == 0)
+  }
+}
+
 pub proof fn signed_shifts_add(m: Int, n: Int) {
   claim pow2(m) * pow2(n) * pow2(-m - n) == pow2(-m) * pow2(-n) * pow2(m + n)
 
