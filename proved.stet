@@ -9,6 +9,7 @@ import ./radix_float { DigitChoice, Layout, print_as }
 import ./radix_float {
   Float, Format, Numeral, Radix, Sign, print, read, read_numeral, shortest_numeral,
 }
+import ./writer
 
 // A finite value's shortest numeral reads back as the identical value, even if that's a zero.
 pub fn shortest_numeral_reads_back(value: Float, radix: Radix) -> Bool {
@@ -103,7 +104,7 @@ pub fn chosen_text_reads_back(
   back.value == value and back.is_inexact == printed.is_inexact
 }
 
-// A text that reads as anything but zero, in any format and mode, has the value's sign.
+// A text has the value's sign unless all of its digits are zero, whatever was asked for.
 pub fn only_zero_loses_its_sign(
   value: Float,
   choice: DigitChoice,
@@ -126,4 +127,24 @@ pub fn only_zero_loses_its_sign(
       none => false
     }
   )
+}
+
+// Whatever is printed with its sign is also printed with unsigned zeros, and just the same apart
+// from a minus in front.
+pub fn unsigned_zeros_change_only_the_sign(
+  value: Float,
+  choice: DigitChoice,
+  radix: Radix,
+  rounding: Round,
+  layout: Layout,
+  limit: Int,
+) -> Bool {
+  claim result
+
+  signed = print_as(value, choice, radix, rounding, layout, limit) catch _ { return true }
+  unsigned = print_as(value, choice, radix, rounding, layout, limit, true) catch _ { return false }
+  proof writer.sign_is_only_a_prefix()
+  prove signed.text == unsigned.text or signed.text.bytes == ['-'] + unsigned.text.bytes
+  signed.is_inexact == unsigned.is_inexact
+    and (signed.text == unsigned.text or signed.text == "-{unsigned.text}")
 }

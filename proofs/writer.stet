@@ -191,3 +191,16 @@ proof fn count_is_at_most(number: Int, radix: Int, size: Int) {
 
   if number >= radix { count_is_at_most(number / radix, radix, size - 1) }
 }
+
+// A minus sign only adds a character in front, whatever the digits and the layout are.
+pub proof fn sign_is_only_a_prefix() {
+  claim every negative: Numeral, positive: Numeral, layout: Layout {
+    if negative.digits.size > 0
+        and negative.sign == :minus
+        and positive == Numeral { ..negative, sign: :plus }
+        and finite(negative, layout) returns signed
+        and finite(positive, layout) returns unsigned {
+      signed.bytes == ['-'] + unsigned.bytes
+    }
+  }
+}
