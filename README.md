@@ -33,7 +33,7 @@ demo/main.stet is a longer example. Build it with `stet build demo/main.stet -o 
 |-|-|
 | `read(text, format, radix = 10, rounding = :half_even)` | Returns a `Rounded { value, is_inexact, did_overflow }`, or fails with `InvalidLiteral { position, problem }`. |
 | `print(value, radix = 10)` | Returns a literal with the fewest significant digits, which may not have the fewest characters. |
-| `print_as(value, choice, radix = 10, rounding = :half_even, layout = :automatic, limit = 1_000_000)` | Returns a `Printed { text, is_inexact }` with the chosen digits, or fails with a `Refusal`. |
+| `print_as(value, choice, radix = 10, rounding = :half_even, layout = :automatic, limit = 1_000_000, unsigned_zeros = false)` | Returns a `Printed { text, is_inexact }` with the chosen digits, or fails with a `Refusal`. |
 | `read_numeral(numeral, format, rounding)`, `shortest_numeral(value, radix)` | `read` and `print` on a `Numeral { sign, radix, digits, exponent }`, for a syntax or a layout of your own. |
 | `format.exact(sign, significand, exponent)` | Makes the value significand * 2^exponent, or returns none if the format can't hold it. |
 | `format.round(sign, significand, exponent, rounding)`, `value.round_to(format, rounding)` | Round to a format, and return a `Rounded`. |
@@ -86,8 +86,9 @@ fn main() {
   for measurement in ["2.675", "0.125", "-0.001", "999.96"] {
     value = read(measurement, binary64).value
     fixed = print_as(value, :places(2)).text  // This fails with a Refusal if it's too long.
+    unsigned = print_as(value, :places(2), unsigned_zeros: true).text
     scientific = print_as(value, :significant(4), layout: :scientific).text
-    Console.print("{fixed.pad_start(6)}  {scientific.pad_start(9)}")
+    Console.print("{fixed.pad_start(6)}  {unsigned.pad_start(6)}  {scientific.pad_start(9)}")
   }
 
   largest = read("65504", binary16).value
@@ -96,13 +97,13 @@ fn main() {
 }
 ```
 
-The loop prints a column of measurements in each layout:
+The loop prints a column of measurements to two places, the same with unsigned zeros, and in scientific:
 
 ```text
-  2.67    2.675e0
-  0.12   1.250e-1
- -0.00  -1.000e-3
-999.96    1.000e3
+  2.67    2.67    2.675e0
+  0.12    0.12   1.250e-1
+ -0.00    0.00  -1.000e-3
+999.96  999.96    1.000e3
 ```
 
 | `DigitChoice` | Gives |
@@ -122,14 +123,18 @@ makes the kept digits an even whole number, which in an odd radix needn't end in
 | `:scientific` | One digit before the point, and always an exponent | `1.5e3`, `1.5e-2` |
 | `:automatic` | Whichever has fewer characters, and plain on a tie | `1500`, `0.015` |
 
-None writes a `p` exponent. A negative value keeps its sign even if every digit is zero. An infinity is
-written as `print` writes it, and is exact.
+None writes a `p` exponent. An infinity is written as `print` writes it, and is exact.
+
+A negative value keeps its sign even if every digit is zero, unless you pass `unsigned_zeros: true`. Then
+significant digits or places that are all zero have no minus sign, and nothing else changes. The value is still
+rounded as a negative number, so with `:floor`, -0.001 to two places is `-0.01`. An `:exact` or `:shortest` minus
+zero always keeps its sign, since it has to read back as the identical value.
 
 | `Refusal`, the first that applies | Means |
 |-|-|
 | `:count_too_small` | Fewer than one digit, or fewer than zero places, were chosen. |
 | `:endless_digits` | The exact digits never end, as with a fraction in an odd radix. |
-| `:too_long` | The text would have more than `limit` characters, sign included. |
+| `:too_long` | The text would have more than `limit` characters, counting a sign if one is written. |
 
 The limit is what protects your memory, so don't raise it beyond a text that you could hold.
 
@@ -175,10 +180,13 @@ Proved, for every format, radix, mode and length:
   answer of `shortest_numeral`.
 - No literal with fewer significant digits than `print` wrote reads back as that value, and no numeral with
   fewer digits than `shortest_numeral` gave. Zero counts as one digit.
-- Whatever `print_as` returns is a literal with the value's sign, and is called inexact when its number differs
-  from the value, and only then. For chosen digits or places, that number is what rounding the exact value once
-  gives, and chosen places are all written. An exact or shortest text reads back as the identical value, in
-  every layout.
+- Whatever `print_as` returns is a literal, and is called inexact when its number differs from the value, and
+  only then. For chosen digits or places, that number is what rounding the exact value once gives, and chosen
+  places are all written. An exact or shortest text reads back as the identical value, in every layout, with or
+  without unsigned zeros.
+- That literal has the value's sign, except that with unsigned zeros, chosen digits or places that are all zero
+  have no minus. Whatever is printed without unsigned zeros is also printed with them, with the same
+  `is_inexact` and the same characters apart from that minus.
 - `print_as` refuses a count that's too small, ahead of any other refusal, and calls no other count too small.
   Its other two refusals are only tested.
 - Two values of a format that have the same sign and size are identical.
@@ -188,8 +196,8 @@ Proved, for every format, radix, mode and length:
 
 grammar.stet says what a literal means and which of its digits are significant. `Rounded.is_rounding_of` in
 float.stet, with `rounds_past` in rounding.stet, says what rounding is. `DigitChoice.is_met_by` in
-choice.stet says what each choice of digits asks for. The proofs are only as right as those are.
-proved.stet has the round trips and shortness.
+choice.stet says what each choice of digits asks for, and `sign_for` beside it says which sign. The proofs are
+only as right as those are. proved.stet has the round trips, shortness and what unsigned zeros leave alone.
 
 The proofs are about calls that return. Apart from the parser's own code, it's only tested that a call ends
 and doesn't panic.
@@ -200,8 +208,8 @@ text from `print_as` is within its limit.
 Only tested:
 - That the nearest of several shortest literals is printed, and when an exponent is written.
 - That `print_as` only refuses digits that really never end and texts that really are too long, in that order,
-  and does so cheaply. Also its layouts, the zeros that it writes at the end of significant digits, and that
-  its shortest text has the digits of `shortest_numeral`.
+  and does so cheaply. That includes not counting a sign that's left off. Also its layouts, the zeros that it
+  writes at the end of significant digits, and that its shortest text has the digits of `shortest_numeral`.
 - Which problem an error names, and exactly where.
 - `from_f64`, `to_f64`, the ready-made formats, showing a `Nat`, and the other costs above.
 
