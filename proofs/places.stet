@@ -47,7 +47,6 @@ proof fn halves_decide(units: Fraction, halves: Int, is_exact: Bool, sign: Sign,
   claim if units.top % units.bottom == 0 { dropped == :nothing }
 
   fraction.halves(units, kept, 0)
-  fraction.versus_falls(units, 2 * kept, 2 * kept + 1, -1)
   fraction.versus_falls(units, 2 * kept + 1, 2 * kept + 2, -1)
   whole_is_its_floor(units, kept, dropped == :nothing)
   float.past_is_between(units, kept + 1, 0, sign, rounding)
@@ -94,9 +93,7 @@ proof fn twos_end_digits(significand: Int, exponent: Int, zeros: Int, base: Base
   (odd, twos) = (Int(base.odd_part), base.twos * place)
   scales.power_of_even(odd, base.twos, place)
   scales.power_of_even(odd, base.twos, -place)
-  approximation.power_of_one(place)
   fraction.power_of_two(exponent)
-  fraction.power_of_two(-exponent)
   prove base.radix.power(place) == pow2(twos)
   prove base.radix.power(-place) == odd.power(-place) * pow2(-twos)
   spare_twos(zeros, exponent, twos)
