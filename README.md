@@ -181,17 +181,19 @@ Proved, for every format, radix, mode and length:
 - No literal with fewer significant digits than `print` wrote reads back as that value, and no numeral with
   fewer digits than `shortest_numeral` gave. Zero counts as one digit.
 - Whatever `print_as` returns is a literal, and is called inexact when its number differs from the value, and
-  only then. For chosen digits or places, that number is what rounding the exact value once gives, and chosen
-  places are all written. An exact or shortest text reads back as the identical value, in every layout, with or
-  without unsigned zeros.
-- That literal has the value's sign, except that with unsigned zeros, chosen digits or places that are all zero
-  have no minus. Whatever is printed without unsigned zeros is also printed with them, with the same
-  `is_inexact` and the same characters apart from that minus.
+  only then.
+- A `:significant` or `:places` text has the number that rounding the exact value once gives. A `:places` text
+  has just that many places.
+- An `:exact` or `:shortest` text reads back as the identical value, in every layout. So it keeps the sign of
+  minus zero, even with unsigned zeros.
+- A text has the value's sign, except that with unsigned zeros, a `:significant` or `:places` text whose digits
+  are all zero has no minus.
+- Asking for unsigned zeros changes no other character, doesn't change `is_inexact`, and never turns a text
+  into a refusal.
 - `print_as` refuses a count that's too small, ahead of any other refusal, and calls no other count too small.
-  Its other two refusals are only tested.
 - Two values of a format that have the same sign and size are identical.
-- A number that's four bits or more outside the format's range is settled from its first word of digits,
-  once they've been collected, and no power of the radix is worked out.
+- Reading a number that's more than four bits outside the format's range works out no power of the radix.
+  Its digits are scanned, and then the first few settle it.
 - `Nat`'s comparison, sums, differences, shifts, products, quotients and tests of bits are exact.
 
 grammar.stet says what a literal means and which of its digits are significant. `Rounded.is_rounding_of` in
@@ -207,9 +209,12 @@ text from `print_as` is within its limit.
 
 Only tested:
 - That the nearest of several shortest literals is printed, and when an exponent is written.
-- That `print_as` only refuses digits that really never end and texts that really are too long, in that order,
-  and does so cheaply. That includes not counting a sign that's left off. Also its layouts, the zeros that it
-  writes at the end of significant digits, and that its shortest text has the digits of `shortest_numeral`.
+- That `print_as` gives a text whenever it should. The proofs would let it refuse any valid request as
+  `:endless_digits` or `:too_long`. So it's only tested that those refusals are right, in that order and cheap,
+  and that the limit doesn't count a sign that's left off.
+- That a `:significant` text has just that many digits, counting the zeros at its end, and that a `:shortest` text
+  has the fewest.
+- That each layout looks as its table says.
 - Which problem an error names, and exactly where.
 - `from_f64`, `to_f64`, the ready-made formats, showing a `Nat`, and the other costs above.
 
