@@ -1,25 +1,42 @@
 // Checks that a lower limit never makes a request much slower, whether its text is given or
 // refused. Each time is compared with that of the same request under a limit that's out of reach.
-import radix_float { DigitChoice, Float, Format, Printed, print_as, read }
+import radix_float { DigitChoice, Float, Format, Layout, Numeral, Printed }
+import radix_float { print_as, read, read_numeral }
+import random
+import random { Rng }
 
 const out_of_reach = 1_000_000_000
 const most_tries = 10
 
 data Failed { why: Text }
-data Request { name: Text, value: Float, choice: DigitChoice, radix: Int = 10 }
+
+data Request {
+  name: Text,
+  value: Float,
+  choice: DigitChoice,
+  radix: Int = 10,
+  layout: Layout = :automatic,
+}
 
 fn wide(precision: Int) -> Format {
   Format { precision, min_exponent: -(1 << 40), max_exponent: 1 << 40 }
 }
 
-// Returns the answer, which is none for a refusal, and the microseconds that it took.
+// Returns none for a refusal.
+fn Request.answer(self, limit: Int) -> Printed? {
+  print_as(@value, @choice, @radix, layout: @layout, limit: limit) catch :too_long { none }
+}
+
+// Returns the answer, and the nanoseconds that it took. A quick call is repeated to time it.
 fn Request.run(self, limit: Int) -> (Printed?, Int) {
   start = Clock.monotonic_micros()
-  printed = print_as(@value, @choice, @radix, limit: limit) catch :too_long {
-    return (none, Clock.monotonic_micros() - start)
+  var calls = 0
+  loop {
+    answer = @answer(limit)
+    calls += 1
+    micros = Clock.monotonic_micros() - start
+    if micros >= 200 { return (answer, 1000 * micros / calls) }
   }
-
-  (printed, Clock.monotonic_micros() - start)
 }
 
 // Under each limit, the answer has to be right, and take at most `percent` of the whole text's
@@ -37,7 +54,7 @@ fn Request.check(self, limits: [Int], percent: Int = 200) -> Text {
 
       if 100 * time <= percent * whole_time { break }
       if tries == most_tries {
-        fail Failed { why: "{@name}: {time} µs under {limit}, against {whole_time} µs" }
+        fail Failed { why: "{@name}: {time} ns under {limit}, against {whole_time} ns" }
       }
 
       whole_time = @run(out_of_reach).1
@@ -85,7 +102,60 @@ fn check_quick_refusal() {
   ensure("a near exponent", nines.size == 301_036)
 }
 
+fn pick<T: Copy>(edit rng: Rng, items: [T]) -> T { items[rng.below(items.size)] }
+
+// The value is a numeral of the request's radix, rounded. Its first digits are hardest to find when
+// the numeral is short, or has a long run of zeros or of the largest digit.
+fn draw(edit rng: Rng) -> Request {
+  radix = pick(edit rng, [2, 3, 10, 10, 16, 35, 60, 1000, 1 << 32, 3 << 60, Int.max_value()])
+  precision = pick(edit rng, [53, 113, 1000, 3000, 10_000, 30_000, 50_000])
+  size = precision / (radix.bit_width() - 1) + 1
+  head = List.filled_by(pick(edit rng, [1, 1, 1 + rng.below(size)]), _ => rng.between(1, radix - 1))
+  run = List.filled(rng.below(size), pick(edit rng, [0, radix - 1]))
+  tail = List.filled_by(pick(edit rng, [0, 0, size]), _ => rng.below(radix))
+  digits = head + run + tail
+
+  choice = pick(edit rng, [
+    DigitChoice.significant(1 + rng.below(2 * size)),
+    :places(rng.below(2 * size)),
+    :exact,
+    :shortest,
+    :shortest,
+  ])
+
+  // Only a scientific text can have a far exponent, and only a whole number ends in every radix.
+  layout = pick(edit rng, Layout.all)
+  is_far = choice is :significant(_) | :shortest and layout != :plain and rng.below(2) == 0
+  reach = if is_far { 9_000_000_000 } else { pick(edit rng, [30, size]) }
+  first = if choice is :exact and radix % 2 == 1 {
+    size + rng.below(reach)
+  } else {
+    rng.between(-reach, reach)
+  }
+
+  // allow(slow-guard): reading the digits costs far more than checking them.
+  numeral = Numeral { sign: :plus, radix, digits, exponent: first + 1 - digits.size }
+  rounding = pick(edit rng, [Round.up, :down, :half_even])
+  Request {
+    name: "{choice}, {layout}, of {precision} bits in radix {radix} from place {first}",
+    value: read_numeral(numeral, wide(precision), rounding).value,
+    choice,
+    radix,
+    layout,
+  }
+}
+
+fn check_drawn_requests() {
+  var rng = random.new(1)
+  for _ in 0..400 {
+    request = draw(edit rng)
+    size = request.check([]).size
+    _ = request.check([size / 100, size / 5, size / 2, size - 1, size, 2 * size])
+  }
+}
+
 fn main() {
+  check_drawn_requests()
   check_quick_refusal()
   check_far_short_numbers()
 }
