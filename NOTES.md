@@ -20,8 +20,14 @@
 9. Every printed text is a literal that the package reads. An exact or shortest one reads back as
    the identical value, in every layout.
 10. A request to print that's far over its limit is refused cheaply, and never crashes the caller.
+    A refusal may cost about as much as the longest text that would fit, or as one printing at the
+    value's precision.
 11. A negative value's text keeps its minus sign if any of its digits isn't zero.
 12. Asking for unsigned zeros changes nothing in a text but that one sign.
+13. A lower limit never makes a request much slower. Given or refused, it takes at most about twice as
+    long as under a limit that's out of reach.
+14. A text that fits its limit, and that memory can hold, is given, with the same characters and flag
+    under any such limit.
 
 ## Other rules
 - There's no NaN. `nan` isn't a literal unless its letters are digits, and a NaN from the machine is

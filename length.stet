@@ -4,13 +4,16 @@ import ./arithmetic/nat { Nat }
 import ./base { Base }
 import ./choice { DigitChoice }
 import ./places
+import ./scale as scales
+import ./scale { Scale }
 import ./shortest { digits_of }
 import ./syntax
 import ./writer
 import ./writer { Layout }
 
-// With fewer digits than this, it's as cheap to work them all out.
-const least_sample = 8
+// With fewer digits or bits than these, it's about as cheap to work out all the digits.
+const least_sample_digits = 8
+const least_sample_bits = 1024
 
 // How many digits a text has at least, and about how many of them have to be worked out.
 data Counts { least: Int, worked_out: Int }
@@ -36,19 +39,50 @@ pub fn is_surely_over(
 
   counts = count_digits(significand, exponent, base, choice, first)
   if least_size(counts.least, base) > room { return true }
-  if i128(counts.worked_out) * widest_digit(base) <= room { return false }
+  if counts.most_size(counts.worked_out, base) <= room { return false }
 
   // Only the digits can tell how wide they are, or where they end. So ever longer samples of the
-  // first ones are measured, which stops at about the cost of a text that fits.
-  for halvings in reverse 1..(counts.worked_out / least_sample).bit_width() {
-    place = first + 1 - (counts.worked_out >> halvings)
-    digits = digits_before_more(significand, exponent, base, choice, place) else return false
-    if least_size(max(counts.least, digits.size), base) + extra_size(digits, base) > room {
-      return true
+  // first ones are measured. These are estimates, since rounding even one digit rightly can cost as
+  // much as the whole text.
+  longest = longest_sample(significand, base, first, counts.worked_out) else return false
+  for halvings in reverse 0..=Int(base.bits_in(longest / 2) / least_sample_bits).bit_width() {
+    // As `first` is rough, a sample may have up to three digits more than this.
+    size = longest >> halvings
+    if counts.most_size(size + 3, base) <= room { continue }
+
+    place = first + 1 - size
+    width = Int(base.bits_in(size + 2)) + 2
+    sample = digits_of(scales.estimate(significand, base, -place, exponent, width), base)
+
+    // The text's number is less than one last place from the sample's. So it has the same digits up
+    // to the sample's last that isn't zero, though that one may be one less.
+    last = sample.find_last_where(digit => digit != 0) else panic("the first digit isn't zero")
+    extra =
+      sample[..last].sum(digit => extra_size(digit, base)) + extra_size(sample[last] - 1, base)
+    if least_size(max(counts.least, last + 1), base) + extra > room { return true }
+
+    // Either it ends with that digit, or it has at least as many as the sample. It may take an
+    // exact power to tell which, so that waits for a sample that's as long as the power.
+    end = place + sample.size - 1 - last
+    if least_size(sample.size, base) + extra > room and power_bits(base, end) <= width {
+      return not may_end_at(significand, exponent, base, choice, end, width)
     }
   }
 
   false
+}
+
+// Returns how many of a text's digits can be sampled for less than the text costs, or none if the
+// text is too cheap for that to be worthwhile.
+fn longest_sample(significand: Nat, base: Base, first: Int, digits: Int) -> Int? {
+  // Digits that end near the point need no long power, and a long significand can make most of them
+  // zeros, which cost little. Samples of half of such a text would take longer than all of it.
+  ends_near_point = (first - digits).abs() < digits * 3 / 4
+  may_be_mostly_zeros = 4 * significand.bit_width() > power_bits(base, digits)
+  size = digits / if ends_near_point and may_be_mostly_zeros { 5 } else { 2 }
+
+  is_small = max(base.bits_in(size), significand.bit_width()) < least_sample_bits
+  if is_small or size < least_sample_digits { none } else { size }
 }
 
 fn count_digits(
@@ -75,35 +109,33 @@ fn count_digits(
   }
 }
 
-// Returns the value's digits down to `place`, or none if the text's own digits might end there.
-fn digits_before_more(
+// Whether an exact or shortest text's digits might end at `place`. It's cheap if the power for that
+// place has at most `width` bits.
+fn may_end_at(
   significand: Nat,
   exponent: Int,
   base: Base,
   choice: DigitChoice,
   place: Int,
-) -> List<Int>? {
-  kept = places.cut(significand, exponent, base, place)
-  if kept.is_exact { return none }
+  width: Int,
+) -> Bool {
+  var scale = Scale(base, -place, exponent - 1, width)
+  halves = significand.shifted(1)
+  if choice is :exact { return scale.apply(halves).is_exact }
 
   // Whatever reads back as the value is at most half of its last bit away.
-  if choice is :shortest {
-    halves = significand.shifted(1)
-    below = places.cut(halves.minus(Nat(1)), exponent - 1, base, place)
-    above = places.cut(halves.plus(Nat(1)), exponent - 1, base, place)
-    if below.is_exact or below.whole != above.whole { return none }
-  }
-
-  digits_of(kept.whole, base)
+  below = scale.apply(halves.minus(Nat(1)))
+  below.is_exact or below.whole != scale.apply(halves.plus(Nat(1))).whole
 }
 
-// The characters that some digits take beyond one each. The last digits are left out if a carry
-// could turn them into zeros.
-fn extra_size(digits: [Int], base: Base) -> Int {
-  if base.radix <= syntax.largest_lettered_radix { return 0 }
+// About how many bits the exact power for a place has. The radix's twos only take a shift.
+fn power_bits(base: Base, place: Int) -> i128 {
+  base.bits_in(place.abs()) - i128(base.twos) * place.abs()
+}
 
-  settled = digits.find_last_where(digit => digit < base.radix - 1) else 0
-  digits[..settled].sum(digit => writer.decimal_size(digit) - 1)
+// The characters that a digit takes beyond one.
+fn extra_size(digit: Int, base: Base) -> Int {
+  if base.radix <= syntax.largest_lettered_radix { 0 } else { writer.decimal_size(digit) - 1 }
 }
 
 // Where digits have colons between them, each one after the first takes two characters or more.
@@ -111,10 +143,7 @@ fn least_size(digits: Int, base: Base) -> i128 {
   if base.radix <= syntax.largest_lettered_radix { digits } else { 2 * i128(digits) - 1 }
 }
 
-fn widest_digit(base: Base) -> Int {
-  if base.radix <= syntax.largest_lettered_radix {
-    1
-  } else {
-    writer.decimal_size(base.radix - 1) + 1
-  }
+// The most characters that the first `known` digits could show a text to have.
+fn Counts.most_size(self, known: Int, base: Base) -> i128 {
+  least_size(max(@least, known), base) + i128(known) * extra_size(base.radix - 1, base)
 }

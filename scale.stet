@@ -15,6 +15,9 @@ import ./arithmetic/nat { Nat }
 import ./base { Base }
 import ./word_power { WordPower }
 
+// A power's error takes up to 60 bits, and with the other 68, doubt is rare unless it's contrived.
+const spare_bits = 128
+
 // A number that has been rounded down to a whole one.
 pub data Floor { whole: Nat, is_exact: Bool }
 
@@ -101,8 +104,7 @@ fn Scale.apply_long(edit self, number: Nat) -> Floor {
 
   claim @has_same_factor(old self) and @gives(number, result)
 
-  // The error takes up to 60 bits, and with the other 68, doubt is rare unless it's contrived.
-  var power = @power.take() else Power(@odd_part, @count.abs(), @width + 128)
+  var power = @power.take() else Power(@odd_part, @count.abs(), @width + spare_bits)
   loop {
     attempt = if @count >= 0 {
       power.multiply(number, @shift)
@@ -117,6 +119,22 @@ fn Scale.apply_long(edit self, number: Nat) -> Floor {
 
     power = Power(@odd_part, @count.abs(), 2 * power.leading.bit_width())
   }
+}
+
+// Returns a whole number that's within 0.51 of number * radix^count * 2^shift, which has to be less
+// than 2^width. It uses only leading bits and settles no doubt, so its cost follows from `width`.
+pub fn estimate(number: Nat, base: Base, count: Int, shift: Int, width: Int) -> Nat {
+  power = Power(base.odd_part, count.abs(), width + spare_bits)
+  excess = max(number.bit_width() - width - spare_bits, 0)
+  leading = number.shifted(-excess)
+  total_shift = shift + base.twos * count + excess + 1
+  doubled = if count >= 0 {
+    leading.times(power.leading).shifted(total_shift + power.dropped)
+  } else {
+    leading.shifted(total_shift - power.dropped).divided_by(power.leading).0
+  }
+
+  doubled.plus(Nat(1)).shifted(-1)
 }
 
 // Works out odd^count by repeated squaring, keeping `width` bits after each step.

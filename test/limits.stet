@@ -97,9 +97,22 @@ fn check_far_short_numbers() {
   ensure("wide digits", zeros == "1.0{":0".repeat(29_998)}@-3000000000")
 }
 
-fn check_quick_refusal() {
+// Each of these can be refused without arithmetic at the value's whole precision.
+fn check_quick_refusals() {
   nines = beside("1e-300", 1_000_000, :down).check([1000], percent: 10)
   ensure("a near exponent", nines.size == 301_036)
+
+  format = wide(300_000)
+  odd_radix = read("1@-300", format, 3, :down).value
+  long_run = read("1.{"0".repeat(2000)}1e-9000000000", format, 10, :up).value
+  few_digits = read("{"123:".repeat(15)}123@-3000000000", format, 1000, :up).value
+  for request in [
+    Request { name: "an odd radix", value: odd_radix, choice: :shortest, radix: 3 },
+    Request { name: "a run of zeros that ends", value: long_run, choice: :shortest },
+    Request { name: "a few wide digits", value: few_digits, choice: :significant(20), radix: 1000 },
+  ] {
+    _ = request.check([45], percent: 10)
+  }
 }
 
 fn pick<T: Copy>(edit rng: Rng, items: [T]) -> T { items[rng.below(items.size)] }
@@ -156,6 +169,6 @@ fn check_drawn_requests() {
 
 fn main() {
   check_drawn_requests()
-  check_quick_refusal()
+  check_quick_refusals()
   check_far_short_numbers()
 }

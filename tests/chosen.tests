@@ -2,7 +2,7 @@
 import radix_float {
   DigitChoice, Float, Format, Layout, Nat, Printed, Sign, binary64, print_as, read,
 }
-import radix_float { binary16, binary32, print }
+import radix_float { Numeral, binary16, binary32, print, read_numeral }
 import random
 import ./print_model
 import ./samples
@@ -260,6 +260,26 @@ test "a text that a carry or an early end makes short isn't refused for its firs
     for choice in [DigitChoice.significant(40), :places(40), :exact, :shortest] {
       expect_as_modeled(value, choice, radix, :half_even, :automatic)
     }
+  }
+}
+
+// These are long enough to be sampled. Digits such as 10 get narrower if the value is just below.
+test "a long text beside a shorter number is only refused when it's over" (seed: u64) {
+  var rng = random.new(seed)
+  radix = samples.pick(edit rng, [10, 16, 35, 60, 1000, 1 << 32, 3 << 60, Int.max_value()])
+  format = Format { precision: rng.between(1100, 2500), min_exponent: -9000, max_exponent: 9000 }
+  size = format.precision / radix.bit_width()
+  digits = List.filled_by(1 + rng.below(samples.pick(edit rng, [3, size / 2])), _ => {
+    samples.pick(edit rng, [1, min(10, radix - 1), radix - 1, rng.below(radix)])
+  })
+
+  exponent = samples.pick(edit rng, [0, -digits.size, rng.between(-size, 2 * size)])
+  numeral = Numeral { sign: :plus, radix, digits, exponent }
+  value = read_numeral(numeral, format, samples.pick(edit rng, Round.all)).value
+  count = rng.between(16, size * 3 / 2)
+  for choice in [DigitChoice.significant(count), :places(count), :exact, :shortest] {
+    rounding = samples.pick(edit rng, Round.all)
+    expect_as_modeled(value, choice, radix, rounding, samples.pick(edit rng, Layout.all))
   }
 }
 
