@@ -54,14 +54,14 @@ pub fn is_surely_over(
     width = Int(base.bits_in(size + 2)) + 2
     sample = digits_of(scales.estimate(significand, base, -place, exponent, width), base)
 
-    // The text's number is less than one last place from the sample's. So it has the same digits up
-    // to the sample's last that isn't zero, though that one may be one less.
+    // The text's number is about half a last place from the sample's, at most. So it has the same
+    // digits up to the sample's last that isn't zero. That one may be one less, and so a character
+    // narrower, but then the next is large enough to be a character wider.
     last = sample.find_last_where(digit => digit != 0) else panic("the first digit isn't zero")
-    extra =
-      sample[..last].sum(digit => extra_size(digit, base)) + extra_size(sample[last] - 1, base)
+    extra = sample.sum(digit => extra_size(digit, base))
     if least_size(max(counts.least, last + 1), base) + extra > room { return true }
 
-    // Either it ends with that digit, or it has at least as many as the sample. It may take an
+    // The text either ends with that digit, or has at least as many as the sample. It may take an
     // exact power to tell which, so that waits for a sample that's as long as the power.
     end = place + sample.size - 1 - last
     if least_size(sample.size, base) + extra > room and power_bits(base, end) <= width {

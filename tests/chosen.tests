@@ -266,7 +266,7 @@ test "a text that a carry or an early end makes short isn't refused for its firs
 // These are long enough to be sampled. Digits such as 10 get narrower if the value is just below.
 test "a long text beside a shorter number is only refused when it's over" (seed: u64) {
   var rng = random.new(seed)
-  radix = samples.pick(edit rng, [10, 16, 35, 60, 1000, 1 << 32, 3 << 60, Int.max_value()])
+  radix = samples.pick(edit rng, [10, 16, 35, 37, 1000, 1 << 32, 3 << 60, Int.max_value()])
   format = Format { precision: rng.between(1100, 2500), min_exponent: -9000, max_exponent: 9000 }
   size = format.precision / radix.bit_width()
   digits = List.filled_by(1 + rng.below(samples.pick(edit rng, [3, size / 2])), _ => {
