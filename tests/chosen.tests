@@ -115,7 +115,32 @@ test "a huge count is refused under any limit" {
   expect print_as(value, choice, each(2, 10, 60), limit: limit) fails :too_long
 }
 
+test "a text just past 2^48 characters is refused under the largest limit" {
+  (literal, choice, layout) = each(
+    ("1.5", DigitChoice.places((1 << 48) - 1), Layout.automatic),
+    ("0", DigitChoice.places((1 << 48) - 1), Layout.automatic),
+    ("-1.5", DigitChoice.places((1 << 48) - 2), Layout.automatic),
+    ("1.5", DigitChoice.significant(1 << 48), Layout.automatic),
+    ("1.5", DigitChoice.significant((1 << 48) - 2), Layout.scientific),
+  )
+
+  expect print_as(double(literal), choice, layout: layout, limit: Int.max_value()) fails :too_long
+}
+
+test "the zeros before a text's digits count toward 2^48 characters" {
+  (count, limit) = (200_000_000_000_000, Int.max_value())
+  tiny = power_of_two(-count)
+  expect print_as(tiny, :significant(count), 2, layout: :plain, limit: limit) fails :too_long
+
+  tinier = power_of_two(-300_000_000_000_000)
+  expect print_as(tinier, :exact, layout: :plain, limit: limit) fails :too_long
+}
+
 test "the default limit is a million characters" {
+  expected = exact("1.5{"0".repeat(999_997)}")
+  expect print_as(double("1.5"), :places(999_998)) == expected
+  expect print_as(double("1.5"), :places(999_998), limit: Int.max_value()) == expected
+  expect print_as(double("1.5"), :places(999_998), limit: 999_999) fails :too_long
   expect print_as(double("-1.5"), :places(999_997)).text.size == 1_000_000
   expect print_as(double("-1.5"), :places(999_998)) fails :too_long
 }
