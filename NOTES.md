@@ -28,6 +28,8 @@
     long as under a limit that's out of reach.
 14. A text that fits its limit, and that memory can hold, is given, with the same characters and flag
     under any such limit.
+15. A text whose count of digits puts it past 2^48 characters is refused under any limit, and never
+    stops the caller. That counts the zeros that hold a place, and the sign, point, colons and exponent.
 
 ## Other rules
 - There's no NaN. `nan` isn't a literal unless its letters are digits, and a NaN from the machine is
@@ -44,7 +46,9 @@
 - A number too small for the format is only reported as inexact. There's no flag for underflow.
 - `print_as` refuses an infinity, like any other value, for a count that's too small or a text that's
   over the limit. Under a limit of zero or less, every text is too long.
-- A text of more than 2^48 characters is too long under any limit, since the language can't hold it.
+- The language can't hold a text of more than 2^48 characters. One that's within 100 under that may be
+  refused too. Above radix 36, where only the width of its digits takes a text past 2^48, the caller's
+  limit is the only protection.
 - An exact or shortest text ignores the rounding mode, and one of chosen places ignores the layout.
 - With unsigned zeros, a text of chosen digits or places has no minus sign if its digits are all zero
   after rounding, and the limit doesn't count the sign that's left off.

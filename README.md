@@ -136,7 +136,9 @@ zero always keeps its sign, since it has to read back as the identical value.
 | `:endless_digits` | The exact digits never end, as with a fraction in an odd radix. |
 | `:too_long` | The text would have more than `limit` characters, counting a sign if one is written. |
 
-The limit is what protects your memory, so don't raise it beyond a text that you could hold.
+The limit is what protects your memory, so don't raise it beyond a text that you could hold. A text whose
+count of digits takes it past 2^48 characters is refused under any limit, and one within 100 under that may be.
+Above radix 36, where only the width of its digits takes a text that far, your limit is the only protection.
 
 ## Cost
 About as many digits and bits are used as the answer needs, so a long literal usually costs one pass over

@@ -11,6 +11,11 @@ import ./syntax
 import ./writer
 import ./writer { Layout }
 
+// No text can be longer than the language allows, whatever the caller's limit is. The margin is for
+// what these bounds leave out: a sign, a point, an exponent, and three digits for a rough first
+// place.
+const most_room = Size.max_items() - 64
+
 // With fewer digits or bits than these, it's about as cheap to work out all the digits.
 const least_sample_digits = 8
 const least_sample_bits = 1024
@@ -26,20 +31,28 @@ pub fn is_surely_over(
   layout: Layout,
   limit: Int,
 ) -> Bool {
-  // No text can be longer than the language allows, whatever the caller's limit is.
-  room = limit.clamp(0, Size.max_items())
+  var room = limit.clamp(0, most_room)
   if choice is :significant(count) | :places(count) and count > room { return true }
 
   // A plain text reaches from its first digit to the point, unless its places were chosen. That
-  // digit is up to three places above `first`, after a carry.
+  // digit is up to three places above `first`, after a carry. Zeros before it leave less room.
   first = places.rough_first_place(significand, exponent, base)
-  if layout == :plain and choice is not :places(_) and least_size(first.abs() - 2, base) > room {
-    return true
+  if layout == :plain and choice is not :places(_) {
+    if least_size(first + 1, base) > room { return true }
+    room -= max(-first - 3, 0) * least_width(base)
   }
 
   counts = count_digits(significand, exponent, base, choice, first)
   if least_size(counts.least, base) > room { return true }
   if counts.most_size(counts.worked_out, base) <= room { return false }
+
+  // No sample gets near the end of a whole number that's far longer than its significand.
+  if choice is :exact
+      and significand.bit_width() < counts.least < counts.worked_out
+      and least_size(counts.worked_out, base) > room
+      and least_size(counts.worked_out - most_end_zeros(significand, base), base) > room {
+    return true
+  }
 
   // Only the digits can tell how wide they are, or where they end. So ever longer samples of the
   // first ones are measured. These are estimates, since rounding even one digit rightly can cost as
@@ -70,6 +83,21 @@ pub fn is_surely_over(
   }
 
   false
+}
+
+// Whether the plain layout has too many digits for digits * radix^place, once it has added zeros.
+// For a shortest text, `is_surely_over` can't always tell.
+pub fn is_over_with_zeros(digits: [Int], place: Int, base: Base, limit: Int) -> Bool {
+  least_size(max(digits.size + place, 1) + max(-place, 0), base) > min(limit, most_room)
+}
+
+// Returns how many times the radix's odd part divides a significand. Each zero at the end of a
+// whole number takes one of those.
+fn most_end_zeros(significand: Nat, base: Base) -> Int {
+  odd_base = Base(Int(base.odd_part))
+  last_chunk = significand.divided_by_word(odd_base.chunk_scale).1
+  digits = digits_of(if last_chunk == 0 { significand } else { Nat(last_chunk) }, odd_base)
+  digits.size - 1 - (digits.find_last_where(digit => digit != 0) else panic("it isn't zero"))
 }
 
 // Returns how many of a text's digits can be sampled for less than the text costs, or none if the
@@ -139,9 +167,11 @@ fn extra_size(digit: Int, base: Base) -> Int {
 }
 
 // Where digits have colons between them, each one after the first takes two characters or more.
-fn least_size(digits: Int, base: Base) -> i128 {
-  if base.radix <= syntax.largest_lettered_radix { digits } else { 2 * i128(digits) - 1 }
+fn least_width(base: Base) -> Int {
+  if base.radix <= syntax.largest_lettered_radix { 1 } else { 2 }
 }
+
+fn least_size(digits: Int, base: Base) -> i128 { 1 + (i128(digits) - 1) * least_width(base) }
 
 // The most characters that the first `known` digits could show a text to have.
 fn Counts.most_size(self, known: Int, base: Base) -> i128 {

@@ -171,6 +171,10 @@ pub fn print_as(
         :shortest => choose_shortest(value, radix)
       }
 
+      if layout == :plain and length.is_over_with_zeros(digits, place, base, limit) {
+        fail :too_long
+      }
+
       sign = if unsigned_zeros and choice.may_drop_sign(digits) { Sign.plus } else { value.sign }
       numeral = Numeral { sign, radix, digits, exponent: place }
       text = writer.finite(numeral, if choice is :places(_) { :plain } else { layout })
