@@ -154,10 +154,24 @@ These times are from bench/main.stet and test/large.stet, on one server core.
 | Printing a million places that are mostly zeros | 10 ms |
 | Printing a million places that never end, in radix 3 | 0.3 s |
 | Printing a million digits of 2^(10^15) | 11 s, measured by hand |
-| A million digits that all matter, because they follow an endless tie in an odd radix | 0.3 s |
 | Reading and printing 300,000 digits at a precision of a million bits | 0.2 to 1 s |
 
-The last four grow with about the 1.6th power of their size, so limit the length of text that you don't trust.
+The last three grow with about the 1.6th power of their size.
+
+So does reading a literal whose digits all matter, because they follow a tie or a value of the format. A larger
+radix raises that cost, since a digit costs by its radix's bits even if it's written short, and so does a wider
+range of exponents. These are the worst cases that were found at 53 bits, measured by hand:
+
+| Job | About a million characters | 30,000 characters |
+|-|-|-|
+| Reading `0.111…` in radix 3, where it's a tie | 0.3 s | under 0.01 s |
+| Reading `0.hhh…` in radix 35 | 2.5 s | 0.01 s |
+| Reading `0.1:1:1…` in radix 2^62 + 1 | 35 s | 0.15 s |
+| Printing 2^-62 as that same text, which the default limit allows | 30 s | 0.1 s |
+| Reading the first decimal digits of 2^(10^15), with exponents allowed to 2^50 | 38 s | 0.2 s |
+| The same in radix 35 | 65 s | 0.35 s |
+
+So limit the length of text that you don't trust. At 30,000 characters, each of these takes under a second.
 
 `print_as` usually refuses a text that's far too long at once, from its count of digits. The count can't tell
 how wide digits are above radix 36, where a shortest text ends, or how many zeros end a whole number. Then

@@ -37,6 +37,27 @@ fn check_long_literals() {
   check("just above an endless tie", () => reprinted("0.{ones}2", integers, 3) == "1")
 }
 
+// README.md offers this length as one at which the slowest literals are quick.
+fn check_slowest_literals() {
+  size = 30_000
+  check("every letter matters", () => {
+    read("0.{"h".repeat(size)}", binary64, 35).value == read("0.5", binary64).value
+  })
+
+  check("every wide digit matters", () => {
+    ones = "0.1{":1".repeat(size / 2)}"
+    read(ones, binary64, (1 << 62) + 1).value == binary64.round(:plus, Nat(1), -62).value
+  })
+
+  wide = Format { precision: 53, min_exponent: -(1 << 50), max_exponent: 1 << 50 }
+  far = wide.round(:plus, Nat(1), 1_000_000_000_000_000).value
+  for radix in [10, 35] {
+    check("every digit of a far power matters", () => {
+      read(print_as(far, :significant(size), radix).text, wide, radix).value == far
+    })
+  }
+}
+
 fn check_far_exponents() {
   nines = "9".repeat(long)
   widest = Format { precision: 1 << 50, min_exponent: -(1 << 50), max_exponent: 1 << 50 }
@@ -105,6 +126,7 @@ fn check_refusals() {
 
 fn main() {
   check_long_literals()
+  check_slowest_literals()
   check_far_exponents()
   check_high_precision()
   check_long_texts()
