@@ -1,9 +1,7 @@
 # Notes
 
 ## Open questions about the spec
-- **Should unsigned zeros also take the sign off an exact or shortest minus zero?** The ticket asks for
-  no sign on any text whose digits are all zero, but `0` wouldn't read back as minus zero, which rule 9
-  requires. So those two choices still give `-0`. Dropping that sign would need an exception to rule 9.
+None.
 
 ## Rules that must always hold
 1. Reading gives what rounding the exact value once would give, in the chosen mode, however long
@@ -18,7 +16,7 @@
 8. A text of chosen digits or places is what rounding the exact value once would give, in the chosen
    mode. Any text from `print_as` is called inexact when it differs from the value, and only then.
 9. Every printed text is a literal that the package reads. An exact or shortest one reads back as
-   the identical value, in every layout.
+   the identical value, in every layout. So such a minus zero keeps its sign, even with unsigned zeros.
 10. A request to print that's far over its limit is refused cheaply, and never crashes the caller.
     A refusal may cost about as much as the longest text that would fit, or as one printing at the
     value's precision.

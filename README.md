@@ -175,14 +175,16 @@ So limit the length of text that you don't trust. At 30,000 characters, each of 
 
 `print_as` usually refuses a text that's far too long at once, from its count of digits. The count can't tell
 how wide digits are above radix 36, where a shortest text ends, or how many zeros end a whole number. Then
-ever longer samples of the first digits are measured, which costs about as much as a text that fits, and a
-few passes over the significand for each sample. Under the default limit, that took about a second in radix
-2^63 - 1, or 16 s with an exponent of 10^15, so pass a lower limit for requests that you don't trust.
-A digit costs by its radix's bits, even if it's written short.
+ever longer samples of the first digits are measured, and if they can't tell either, the text is worked out.
+So a refusal may cost about as much as the longest text that would fit, or as one printing at the value's
+precision. Under the default limit, that took about a second in radix 2^63 - 1, or 19 s with an exponent of
+10^15, so pass a lower limit for requests that you don't trust. Whether it's given or refused, a request takes
+at most about twice as long as it would under a limit that's out of reach.
 
 Limit a precision that you don't trust too, since `Format.checked` accepts more bits than memory can hold.
 Every normal value takes all of its precision's bits. That includes 1, and the largest value that an overflow
 toward zero gives. Reading a number that's less than four bits above the range can take as many.
+Even a short text can be slow at a huge precision, whatever the limit is.
 
 ## What's proved, and what's tested
 Proved, for every format, radix, mode and length:
@@ -228,6 +230,7 @@ Only tested:
 - That `print_as` gives a text whenever it should. The proofs would let it refuse any valid request as
   `:endless_digits` or `:too_long`. So it's only tested that those refusals are right, in that order and cheap,
   and that the limit doesn't count a sign that's left off.
+- That a lower limit never makes a request much slower, and that a text past 2^48 characters is refused.
 - That a `:significant` text has just that many digits, counting the zeros at its end, and that a `:shortest` text
   has the fewest.
 - That each layout looks as its table says.

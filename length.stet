@@ -1,5 +1,6 @@
 // Sees that a text would be over its limit before the digits are worked out. A text that gets past
-// this is measured once it's written, so these bounds can be too low, but never too high.
+// this is measured once it's written, so these bounds can be too low, but never too high. Near the
+// language's own limit, where a text can't be written, its count of digits has to be nearly exact.
 import ./arithmetic/nat { Nat }
 import ./base { Base }
 import ./choice { DigitChoice }
