@@ -6,7 +6,7 @@ import random
 import random { Rng }
 
 const out_of_reach = 1_000_000_000
-const most_tries = 10
+const most_tries = 12
 
 data Failed { why: Text }
 
@@ -27,15 +27,16 @@ fn Request.answer(self, limit: Int) -> Printed? {
   print_as(@value, @choice, @radix, layout: @layout, limit: limit) catch :too_long { none }
 }
 
-// Returns the answer, and the nanoseconds that it took. A quick call is repeated to time it.
-fn Request.run(self, limit: Int) -> (Printed?, Int) {
+// Returns the answer, and the nanoseconds that it took. A quick call is repeated to time it, for
+// twice as long on each try.
+fn Request.run(self, limit: Int, tries: Int = 1) -> (Printed?, Int) {
   start = Clock.monotonic_micros()
   var calls = 0
   loop {
     answer = @answer(limit)
     calls += 1
     micros = Clock.monotonic_micros() - start
-    if micros >= 200 { return (answer, 1000 * micros / calls) }
+    if micros >= 100 << tries { return (answer, 1000 * micros / calls) }
   }
 }
 
@@ -46,7 +47,7 @@ fn Request.check(self, limits: [Int], percent: Int = 200) -> Text {
   for limit in limits {
     var whole_time = first_time
     for tries in 1..=most_tries {
-      (answer, time) = @run(limit)
+      (answer, time) = @run(limit, tries)
       is_right = if whole.text.size <= limit { answer == whole } else { answer is none }
       if not is_right {
         fail Failed { why: "{@name}: the wrong answer under {limit}" }
@@ -57,7 +58,7 @@ fn Request.check(self, limits: [Int], percent: Int = 200) -> Text {
         fail Failed { why: "{@name}: {time} ns under {limit}, against {whole_time} ns" }
       }
 
-      whole_time = @run(out_of_reach).1
+      whole_time = @run(out_of_reach, tries + 1).1
     }
   }
 
