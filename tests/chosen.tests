@@ -44,6 +44,27 @@ test "exactly the chosen digits are given, even after a carry" {
   expect print_as(double("0"), :significant(3), layout: :scientific) == exact("0.00e0")
 }
 
+test "a carry in a large radix leaves a shorter text" {
+  value = double("59.9999")
+  expect print_as(value, :significant(3), 60, limit: each(5, 100)) == inexact("1:0.0")
+  expect print_as(value, :significant(3), 60, layout: :scientific) == inexact("1.0:0@1")
+  expect print_as(value, :significant(3), 60, :down) == inexact("59.59:59")
+  expect print_as(value, :significant(3), 60, :down, limit: 5) fails :too_long
+}
+
+test "digits can be chosen in other radixes" {
+  tenth = double("0.1")
+  expect print_as(tenth, :exact, 16) == exact("0.1999999999999a")
+  expect print_as(tenth, :exact, 16, layout: :scientific) == exact("1.999999999999a@-1")
+  expect print_as(tenth, :places(3), 6) == inexact("0.034")
+}
+
+test "a negative tie goes where its mode says" {
+  rounding = each(Round.all)
+  expected = if rounding is :half_up | :up | :floor { "-3" } else { "-2" }
+  expect print_as(double("-2.5"), :places(0), rounding: rounding) == inexact(expected)
+}
+
 test "the format's range doesn't limit the text" {
   largest = binary64.largest(:plus)
   expect print_as(largest, :significant(3)) == inexact("1.80e308")
@@ -86,6 +107,32 @@ test "a text of just the limit's length is given" {
   expect plain.size == 1076 and plain.ends_with("533447265625")
   expect print_as(least, :exact, layout: :plain, limit: 1075) fails :too_long
   expect print_as(least, :exact, limit: each(1075, 1076)).text.size == 757
+}
+
+// 5^100 * 2^2000 has 672 digits, and the last 100 are zeros.
+test "the zeros that end a whole number only count if they're written" {
+  var fives = Nat(1)
+  for _ in 0..100 { fives = fives.times_word(5) }
+  format = Format { precision: 233, min_exponent: -9000, max_exponent: 9000 }
+  value = format.exact(:plus, fives, 2000) else panic("the value fits")
+
+  text = print_as(value, :exact, limit: 577).text
+  expect text.size == 577
+  expect text.starts_with("9.05715419586078") and text.ends_with("3763837128933376e671")
+  expect print_as(value, :exact, limit: 576) fails :too_long
+  expect print_as(value, :exact, layout: :plain, limit: 672).text.size == 672
+  expect print_as(value, :exact, layout: :plain, limit: 671) fails :too_long
+}
+
+fn shown_refusal(choice: DigitChoice, radix: Int, limit: Int) -> Text? {
+  _ = print_as(double("0.5"), choice, radix, limit: limit) catch refusal { return "{refusal}" }
+  none
+}
+
+test shown_refusal {
+  :significant(0), 10, 100 => "the count of digits or places is too small"
+  :exact, 3, 100           => "the value's digits never end in this radix"
+  :exact, 10, 2            => "the text would be longer than the limit"
 }
 
 test "in an odd radix, a tie goes to the even number and not the even digit" {

@@ -1,4 +1,5 @@
 import radix_float { Format, InvalidLiteral, Nat, Problem, Radix, Sign, binary16, binary64, read }
+import radix_float { bfloat16, binary128, x87_extended }
 
 // Returns a literal's value in sixteenths, which has to be exact.
 fn sixteenths(text: Str, radix: Radix) -> Int {
@@ -70,6 +71,17 @@ test refusal {
 
 expect "{InvalidLiteral { position: 3, problem: :missing_digit }}" == "expected a digit at byte 3"
 
+fn shown_in_octal(text: Str) -> Text? {
+  _ = read(text, binary64, 8) catch e { return "{e}" }
+  none
+}
+
+test shown_in_octal {
+  "1e" => "expected an exponent in decimal at byte 2"
+  "1x" => "unexpected character at byte 1"
+  "19" => "a digit is too large for the radix at byte 1"
+}
+
 test "zeros and infinities keep their signs, and are exact" {
   (prefix, sign) = each(("", Sign.plus), ("+", Sign.plus), ("-", Sign.minus))
   for (text, radix) in [("inf", 2), ("Infinity", 16), ("@inf@", 10), ("@INF@", 36), ("@inf@", 60)] {
@@ -90,6 +102,37 @@ test "overflow is reported if the rounded number is too large, and not before" {
   expect read("65536", binary16, rounding: :down).did_overflow
   expect read("65504.001", binary16, rounding: :ceiling).value == binary16.infinity(:plus)
   expect read("-1e9", binary16, rounding: :ceiling).value == binary16.largest(:minus)
+}
+
+test "a tenth has its known value in the less common formats" {
+  (format, significand, exponent) = each(
+    (bfloat16, "205", -11),
+    (x87_extended, "14757395258967641293", -67),
+    (binary128, "8307674973655724205648794126752154", -116),
+  )
+
+  tenth = read("0.1", format)
+  expect tenth.value.magnitude is :finite(found, twos)
+    and ("{found}", twos) == (significand, exponent)
+  expect tenth.is_inexact and not tenth.did_overflow
+}
+
+const one_bit = Format { precision: 1, min_exponent: -2, max_exponent: 2 }
+
+test "at one bit, a tie goes to the larger power of two, or to zero" {
+  (text, significand, exponent) =
+    each(("1.5", 1, 1), ("3", 1, 2), ("0.125", 0, 0), ("0.126", 1, -2))
+  rounded = read(text, one_bit)
+  expect rounded.value == one_bit.exact(:plus, Nat(u64(significand)), exponent)
+  expect rounded.is_inexact and not rounded.did_overflow
+}
+
+test "at one bit, the tie above the largest value overflows unless ties go down" {
+  even = read("6", one_bit)
+  expect even.value == one_bit.infinity(:plus) and even.is_inexact and even.did_overflow
+
+  down = read("6", one_bit, rounding: :half_down)
+  expect down.value == one_bit.exact(:plus, Nat(4), 0) and down.is_inexact and not down.did_overflow
 }
 
 test "an exponent can have any number of digits" {
