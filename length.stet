@@ -1,6 +1,9 @@
 // Sees that a text would be over its limit before the digits are worked out. A text that gets past
 // this is measured once it's written, so these bounds can be too low, but never too high. Near the
 // language's own limit, where a text can't be written, its count of digits has to be nearly exact.
+//
+// Each `is_over_…` function is one bound, and its comment says why no text is shorter than that.
+// The rest only decides which bounds are worth their cost, so it can't refuse a text that fits.
 import ./arithmetic/nat { Nat }
 import ./base { Base }
 import ./choice { DigitChoice }
@@ -12,17 +15,45 @@ import ./syntax
 import ./writer
 import ./writer { Layout }
 
-// No text can be longer than the language allows, whatever the caller's limit is. The margin is for
-// what these bounds leave out: a sign, a point, an exponent, and three digits for a rough first
-// place.
-const most_room = Size.max_items() - 64
+// A text's first digit can be this far above the value's rough first place, since a carry adds one.
+const first_place_slack = places.rough_shortfall + 1
+
+// No text can be longer than the language allows, whatever the caller's limit is. The margin covers
+// what the bounds leave out: a sign, a point, an exponent and the slack's digits.
+const margin = 64
+const most_room = Size.max_items() - margin
+
+expect margin >= "-.@{Int.min_value()}".size + first_place_slack * ":0".size
 
 // With fewer digits or bits than these, it's about as cheap to work out all the digits.
 const least_sample_digits = 8
 const least_sample_bits = 1024
 
-// How many digits a text has at least, and about how many of them have to be worked out.
-data Counts { least: Int, worked_out: Int }
+// The longest sample is this many times shorter than the text, so that all the samples together
+// cost no more than the text does. For a cheap text, they have to be shorter still.
+const sample_divisor = 2
+const cheap_text_sample_divisor = 5
+
+// A text has at least `least` digits, after at least `leading_zeros` that only hold a place. About
+// `worked_out` of them take arithmetic.
+data Counts { leading_zeros: Int, least: Int, worked_out: Int }
+
+// What's known of the text for significand * 2^exponent before its digits are. `first` is the
+// value's rough first place, and `room` is the most characters that the text may have.
+type Outline {
+  significand: read Nat,
+  exponent: Int,
+  base: read Base,
+  choice: DigitChoice,
+  first: Int,
+  counts: Counts,
+  room: Int,
+}
+
+// The value's first `size` digits, which make a number of at most `width` bits. The last that isn't
+// zero is in place `end`, and `to_end` digits reach it. In all they take `extra` characters beyond
+// one each.
+data Sample { size: Int, width: Int, end: Int, to_end: Int, extra: Int }
 
 pub fn is_surely_over(
   significand: Nat,
@@ -32,134 +63,203 @@ pub fn is_surely_over(
   layout: Layout,
   limit: Int,
 ) -> Bool {
-  var room = limit.clamp(0, most_room)
-  if choice is :significant(count) | :places(count) and count > room { return true }
+  // This comes first, since sums with a huge count would overflow.
+  room = room_under(limit)
+  if is_over_by_chosen_count(choice, room) { return true }
 
-  // A plain text reaches from its first digit to the point, unless its places were chosen. That
-  // digit is up to three places above `first`, after a carry. Zeros before it leave less room.
   first = places.rough_first_place(significand, exponent, base)
-  if layout == :plain and choice is not :places(_) {
-    if least_size(first + 1, base) > room { return true }
-    room -= max(-first - 3, 0) * least_width(base)
-  }
+  if is_over_before_point(first, base, layout, room) { return true }
 
-  counts = count_digits(significand, exponent, base, choice, first)
-  if least_size(counts.least, base) > room { return true }
-  if counts.most_size(counts.worked_out, base) <= room { return false }
-
-  // No sample gets near the end of a whole number that's far longer than its significand.
-  if choice is :exact
-      and significand.bit_width() < counts.least < counts.worked_out
-      and least_size(counts.worked_out, base) > room
-      and least_size(counts.worked_out - most_end_zeros(significand, base), base) > room {
-    return true
-  }
-
-  // Only the digits can tell how wide they are, or where they end. So ever longer samples of the
-  // first ones are measured. These are estimates, since rounding even one digit rightly can cost as
-  // much as the whole text.
-  longest = longest_sample(significand, base, first, counts.worked_out) else return false
-  for halvings in reverse 0..=Int(base.bits_in(longest / 2) / least_sample_bits).bit_width() {
-    // As `first` is rough, a sample may have up to three digits more than this.
-    size = longest >> halvings
-    if counts.most_size(size + 3, base) <= room { continue }
-
-    place = first + 1 - size
-    width = Int(base.bits_in(size + 2)) + 2
-    sample = digits_of(scales.estimate(significand, base, -place, exponent, width), base)
-
-    // The text's number is about half a last place from the sample's, at most. So it has the same
-    // digits up to the sample's last that isn't zero. That one may be one less, and so a character
-    // narrower, but then the next is large enough to be a character wider.
-    last = sample.find_last_where(digit => digit != 0) else panic("the first digit isn't zero")
-    extra = sample.sum(digit => extra_size(digit, base))
-    if least_size(max(counts.least, last + 1), base) + extra > room { return true }
-
-    // The text either ends with that digit, or has at least as many as the sample. It may take an
-    // exact power to tell which, so that waits for a sample that's as long as the power.
-    end = place + sample.size - 1 - last
-    if least_size(sample.size, base) + extra > room and power_bits(base, end) <= width {
-      return not may_end_at(significand, exponent, base, choice, end, width)
-    }
-  }
-
-  false
+  counts = count_digits(significand, exponent, base, choice, layout, first)
+  text = Outline { significand, exponent, base, choice, first, counts, room }
+  if text.is_over_by_least_digits() { return true }
+  if not text.could_be_shown_over(counts.worked_out) { return false }
+  text.is_over_without_end_zeros() or text.is_over_by_samples()
 }
 
 // Whether the plain layout has too many digits for digits * radix^place, once it has added zeros.
 // For a shortest text, `is_surely_over` can't always tell.
 pub fn is_over_with_zeros(digits: [Int], place: Int, base: Base, limit: Int) -> Bool {
-  least_size(max(digits.size + place, 1) + max(-place, 0), base) > min(limit, most_room)
+  least_size(max(digits.size + place, 1) + max(-place, 0), base) > room_under(limit)
 }
 
-// Returns how many times the radix's odd part divides a significand. Each zero at the end of a
-// whole number takes one of those.
-fn most_end_zeros(significand: Nat, base: Base) -> Int {
-  odd_base = Base(Int(base.odd_part))
-  last_chunk = significand.divided_by_word(odd_base.chunk_scale).1
-  digits = digits_of(if last_chunk == 0 { significand } else { Nat(last_chunk) }, odd_base)
-  digits.size - 1 - (digits.find_last_where(digit => digit != 0) else panic("it isn't zero"))
+fn room_under(limit: Int) -> Int { limit.clamp(0, most_room) }
+
+// Each digit or place that was asked for takes a character.
+fn is_over_by_chosen_count(choice: DigitChoice, room: Int) -> Bool {
+  choice is :significant(count) | :places(count) and count > room
 }
 
-// Returns how many of a text's digits can be sampled for less than the text costs, or none if the
-// text is too cheap for that to be worthwhile.
-fn longest_sample(significand: Nat, base: Base, first: Int, digits: Int) -> Int? {
-  // Digits that end near the point need no long power, and a long significand can make most of them
-  // zeros, which cost little. Samples of half of such a text would take longer than all of it.
-  ends_near_point = (first - digits).abs() < digits * 3 / 4
-  may_be_mostly_zeros = 4 * significand.bit_width() > power_bits(base, digits)
-  size = digits / if ends_near_point and may_be_mostly_zeros { 5 } else { 2 }
-
-  is_small = max(base.bits_in(size), significand.bit_width()) < least_sample_bits
-  if is_small or size < least_sample_digits { none } else { size }
+// A plain text has a digit in each place from its first to the point, and `first` isn't too high.
+fn is_over_before_point(first: Int, base: Base, layout: Layout, room: Int) -> Bool {
+  layout == :plain and least_size(first + 1, base) > room
 }
+
+// `count_digits` says why the text has this many.
+fn Outline.is_over_by_least_digits(self) -> Bool { @lacks_room_for(@counts.least) }
 
 fn count_digits(
   significand: Nat,
   exponent: Int,
   base: Base,
   choice: DigitChoice,
+  layout: Layout,
   first: Int,
 ) -> Counts {
+  // A plain text below 1 has zeros from the one before its point down to its first digit.
+  leading_zeros = if layout == :plain { max(-(first + first_place_slack), 0) } else { 0 }
   end = places.end_place(significand, exponent, base)
   all = if end is some(place) { max(first - place + 1, 0) } else { Int.max_value() }
   match choice {
-    :significant(count) => Counts { least: count, worked_out: min(count, all) }
+    :significant(count) => Counts { leading_zeros, least: count, worked_out: min(count, all) }
+    // The count of places already includes any zeros that lead.
     :places(count) => Counts {
+      leading_zeros: 0,
       least: max(first, 0) + 1 + count,
       worked_out: (first + 1 + count).clamp(0, all),
     }
-    // Each zero at the end of a whole number takes an odd factor out of its significand.
+    // A whole number has fewer zeros at its end than its significand has bits.
     :exact => Counts {
+      leading_zeros,
       least: if end == 0 { all - significand.bit_width() } else { all },
       worked_out: all,
     }
-    :shortest => Counts { least: 1, worked_out: max(base.digits_in(significand.bit_width()), 0) }
+    :shortest => Counts {
+      leading_zeros,
+      least: 1,
+      worked_out: max(base.digits_in(significand.bit_width()), 0),
+    }
   }
 }
 
-// Whether an exact or shortest text's digits might end at `place`. It's cheap if the power for that
-// place has at most `width` bits.
-fn may_end_at(
-  significand: Nat,
-  exponent: Int,
-  base: Base,
-  choice: DigitChoice,
-  place: Int,
-  width: Int,
-) -> Bool {
-  var scale = Scale(base, -place, exponent - 1, width)
-  halves = significand.shifted(1)
-  if choice is :exact { return scale.apply(halves).is_exact }
+// The exact text of a whole number has all of its digits, apart from the zeros at their end.
+fn Outline.is_over_without_end_zeros(self) -> Bool {
+  // Any other exact text has had all its digits counted already.
+  Counts { least, worked_out: all, .. } = @counts
+  is_whole_number = @choice is :exact and least < all
+
+  // A power of two has no odd part to count the zeros by. In another radix, counting them only pays
+  // if the number is far longer than its significand, so that no sample gets near its end.
+  is_whole_number
+    and @base.odd_part > 1
+    and @significand.bit_width() < least
+    and @lacks_room_for(all)
+    and @lacks_room_for(all - most_end_zeros(@significand, @base))
+}
+
+// Returns how many times the radix's odd part divides a significand, which mustn't be zero. Each
+// zero at the end of a whole number takes one of those, since its power of two has none to give.
+fn most_end_zeros(significand: Nat, base: Base) -> Int {
+  proved require base.odd_part > 1
+
+  // That's how many zeros end the significand when the odd part is its radix.
+  odd_base = Base(Int(base.odd_part))
+  last_chunk = significand.divided_by_word(odd_base.chunk_scale).1
+  digits = digits_of(if last_chunk == 0 { significand } else { Nat(last_chunk) }, odd_base)
+  digits.size - 1 - (digits.find_last_where(digit => digit != 0) else panic("it isn't zero"))
+}
+
+// Only the digits can tell how wide they are, or where they end. So ever longer samples of the
+// first ones are tried against the two bounds that follow.
+fn Outline.is_over_by_samples(self) -> Bool {
+  longest = @longest_sample() else return false
+  for halvings in reverse 0..=most_halvings(longest, @base) {
+    size = longest >> halvings
+    if not @could_be_shown_over(size + first_place_slack) { continue }
+
+    sample = @sample(size)
+    if @is_over_by_shared_digits(sample) { return true }
+
+    // It may take an exact power to tell where the text ends, so that waits for a sample that's as
+    // long as the power.
+    if @is_over_unless_it_ends(sample) and power_bits(@base, sample.end) <= sample.width {
+      return not @may_end_with(sample)
+    }
+  }
+
+  false
+}
+
+// The text's number is about half a last place from the sample's, at most. So it has the same
+// digits up to the sample's last that isn't zero. That one may be one less, and so a character
+// narrower, but then the next is large enough to be a character wider.
+fn Outline.is_over_by_shared_digits(self, sample: Sample) -> Bool {
+  @lacks_room_for(max(@counts.least, sample.to_end), sample.extra)
+}
+
+// The text either ends with the sample's last digit that isn't zero, or has at least as many digits
+// as the sample. A chosen count is longer than any sample, so this adds nothing for one.
+fn Outline.is_over_unless_it_ends(self, sample: Sample) -> Bool {
+  @lacks_room_for(sample.size, sample.extra)
+}
+
+// Whether an exact or shortest text's digits might end in the place `sample.end`.
+fn Outline.may_end_with(self, sample: Sample) -> Bool {
+  var scale = Scale(@base, -sample.end, @exponent - 1, sample.width)
+  halves = @significand.shifted(1)
+  if @choice is :exact { return scale.apply(halves).is_exact }
 
   // Whatever reads back as the value is at most half of its last bit away.
   below = scale.apply(halves.minus(Nat(1)))
   below.is_exact or below.whole != scale.apply(halves.plus(Nat(1))).whole
 }
 
-// About how many bits the exact power for a place has. The radix's twos only take a shift.
-fn power_bits(base: Base, place: Int) -> i128 {
-  base.bits_in(place.abs()) - i128(base.twos) * place.abs()
+// Samples `size` digits from the rough first place on, and any that are above it. They're only
+// roughly rounded, since rounding even one digit rightly can cost as much as the whole text.
+fn Outline.sample(self, size: Int) -> Sample {
+  place = @first + 1 - size
+
+  // The power that `bits_in` measures can have two bits more than it says.
+  width = Int(@base.bits_in(size + places.rough_shortfall)) + 2
+  digits = digits_of(scales.estimate(@significand, @base, -place, @exponent, width), @base)
+  last = digits.find_last_where(digit => digit != 0) else panic("the first digit isn't zero")
+  Sample {
+    size: digits.size,
+    width,
+    end: place + digits.size - 1 - last,
+    to_end: last + 1,
+    extra: digits.sum(digit => extra_size(digit, @base)),
+  }
+}
+
+// Returns how many of a text's digits can be sampled for less than the text costs, or none if the
+// text is too cheap for that to be worthwhile.
+fn Outline.longest_sample(self) -> Int? {
+  is_cheap = @ends_near_point() and @may_be_mostly_zeros()
+  size = @counts.worked_out / if is_cheap { cheap_text_sample_divisor } else { sample_divisor }
+  is_small = max(@base.bits_in(size), @significand.bit_width()) < least_sample_bits
+  if is_small or size < least_sample_digits { none } else { size }
+}
+
+// Digits need no long power if they end within three quarters of their own length from the point.
+fn Outline.ends_near_point(self) -> Bool {
+  (@first - @counts.worked_out).abs() < @counts.worked_out * 3 / 4
+}
+
+// A significand that's over a quarter as long as the digits' power can make most of them zeros,
+// which cost little.
+fn Outline.may_be_mostly_zeros(self) -> Bool {
+  4 * @significand.bit_width() > power_bits(@base, @counts.worked_out)
+}
+
+// How often the longest sample can be halved, and still have about `least_sample_bits`.
+fn most_halvings(longest: Int, base: Base) -> Int {
+  Int(base.bits_in(longest / 2) / least_sample_bits).bit_width()
+}
+
+// Whether the first `known` digits would show the text to be over, if they were all the widest.
+fn Outline.could_be_shown_over(self, known: Int) -> Bool {
+  @lacks_room_for(max(@counts.least, known), i128(known) * extra_size(@base.radix - 1, @base))
+}
+
+// Whether there's no room for the leading zeros, this many digits, and `extra` characters more.
+fn Outline.lacks_room_for(self, digits: Int, extra: i128 = 0) -> Bool {
+  least_size(@counts.leading_zeros + digits, @base) + extra > @room
+}
+
+// Where digits have colons between them, each one after the first takes two characters or more.
+fn least_size(digits: Int, base: Base) -> i128 {
+  if base.radix <= syntax.largest_lettered_radix { digits } else { 2 * i128(digits) - 1 }
 }
 
 // The characters that a digit takes beyond one.
@@ -167,14 +267,7 @@ fn extra_size(digit: Int, base: Base) -> Int {
   if base.radix <= syntax.largest_lettered_radix { 0 } else { writer.decimal_size(digit) - 1 }
 }
 
-// Where digits have colons between them, each one after the first takes two characters or more.
-fn least_width(base: Base) -> Int {
-  if base.radix <= syntax.largest_lettered_radix { 1 } else { 2 }
-}
-
-fn least_size(digits: Int, base: Base) -> i128 { 1 + (i128(digits) - 1) * least_width(base) }
-
-// The most characters that the first `known` digits could show a text to have.
-fn Counts.most_size(self, known: Int, base: Base) -> i128 {
-  least_size(max(@least, known), base) + i128(known) * extra_size(base.radix - 1, base)
+// About how many bits the exact power for a place has. The radix's twos only take a shift.
+fn power_bits(base: Base, place: Int) -> i128 {
+  base.bits_in(place.abs()) - i128(base.twos) * place.abs()
 }

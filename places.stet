@@ -17,6 +17,10 @@ import ./scale { Floor, Scale }
 import ./shortest { digits_of }
 import ./writer
 
+// `rough_first_place` can lose one place by going by the value's top bit alone, and one more to the
+// error in the radix's logarithm.
+pub const rough_shortfall = 2
+
 // The number digits * radix^exponent, and whether that differs from the value.
 pub data Chosen { digits: List<Int>, exponent: Int, is_inexact: Bool }
 
@@ -180,7 +184,8 @@ pub fn end_place(significand: Nat, exponent: Int, base: Base) -> Int? {
   if base.twos == 0 { none } else { lowest_bit.floor_div(base.twos) }
 }
 
-// Returns the place of the first digit, or one up to two places below it, with no big arithmetic.
+// Returns the place of the first digit, or one up to `rough_shortfall` below it, with no big
+// arithmetic.
 pub fn rough_first_place(significand: Nat, exponent: Int, base: Base) -> Int {
   if significand.is_zero() { 0 } else { base.digits_in(exponent + significand.bit_width() - 1) }
 }
