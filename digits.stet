@@ -1,14 +1,16 @@
-// Collects a number's digits, packed into words. They become a big integer only as far as that's
+// Turns digits into numbers, and numbers into digits, a word's worth at a time.
+//
+// Digits that are read are collected in words. They become a big integer only as far as that's
 // needed, which for a long string is seldom far.
 import ./arithmetic/nat { Nat }
 import ./arithmetic/positional
-import ./arithmetic/positional { number_of }
+import ./arithmetic/positional { are_digits, number_of }
 import ./base { Base }
 
 // Leading zeros are left out. Each chunk is full, and the tail has the digits after the last one.
 pub type Digits { pub readonly base: Base, chunks: List<u64>, tail: u64, tail_size: Int }
   claim 0 <= @tail_size <= @base.chunk_size and @tail < @base.radix.power(@tail_size)
-  claim positional.are_digits(@chunks, @base.chunk_scale)
+  claim are_digits(@chunks, @base.chunk_scale)
   claim if @chunks.is_empty() { @tail > 0 or @tail_size == 0 } else { @chunks[0] > 0 }
 
 // The whole number that the digits make.
@@ -81,6 +83,52 @@ pub fn Digits.prefix(self, count: Int) -> Prefix {
     digits_left: (@chunks.size - count) * @base.chunk_size + @tail_size,
     is_complete: @tail == 0 and @chunks[count..].all(chunk => chunk == 0),
   }
+}
+
+// Returns a number's digits, with the most significant first. Zero has none.
+pub fn digits_of(number: Nat, base: Base) -> List<Int> {
+  claim number_of(result, base.radix) == number.value()
+  claim are_digits(result, base.radix) and result.first() != 0
+
+  if number.to_u64() is some(word) and word < base.chunk_scale { return unpack([word], base) }
+  unpack(positional.to_digits(number, base.chunk_scale), base)
+}
+
+fn unpack(chunks: [u64], base: Base) -> List<Int> {
+  proved require are_digits(chunks, base.chunk_scale)
+
+  claim number_of(result, base.radix) == number_of(chunks, base.chunk_scale)
+  claim are_digits(result, base.radix) and result.first() != 0
+
+  radix = u64(base.radix)
+  var digits = List.filled(chunks.size * base.chunk_size, 0)
+  for index, chunk in chunks {
+    invariant number_of(digits[..index * base.chunk_size], radix)
+      == number_of(chunks[..index], base.chunk_scale)
+
+    spec (start, end, before) = (index * base.chunk_size, (index + 1) * base.chunk_size, digits)
+    var rest = chunk
+    for at in reverse index * base.chunk_size..(index + 1) * base.chunk_size {
+      invariant digits.size == before.size
+        and digits[..start] == before[..start]
+        and are_digits(digits, radix)
+      invariant rest * base.radix.power(end - at) + number_of(digits[at..end], radix) == chunk
+      invariant rest < base.radix.power(at - start)
+
+      // Dividing by a constant is several times as fast.
+      quotient = if radix == 10 { rest / 10 } else { rest / radix }
+      digits[at] = Int(rest - quotient * radix)
+      proof positional.digit_in_front(digits[at..end], radix, quotient, at - start)
+      rest = quotient
+    }
+
+    proof positional.split_digits(digits[..end], radix, start)
+  }
+
+  zeros = digits.find_where(digit => digit != 0) else digits.size
+  proof positional.zeros_in_front(digits, radix, zeros)
+  digits.remove_range(0, zeros)
+  digits
 }
 
 // The digits after the first `count` chunks are worth less than the last place of those.

@@ -7,10 +7,10 @@
 import ./arithmetic/nat { Nat }
 import ./base { Base }
 import ./choice { DigitChoice }
+import ./digits { digits_of }
 import ./places
 import ./scale as scales
 import ./scale { Scale }
-import ./shortest { digits_of }
 import ./syntax
 import ./writer
 import ./writer { Layout }
@@ -211,7 +211,7 @@ fn Outline.sample(self, size: Int) -> Sample {
 
   // The power that `bits_in` measures can have two bits more than it says.
   width = Int(@base.bits_in(size + places.rough_shortfall)) + 2
-  digits = digits_of(scales.estimate(@significand, @base, -place, @exponent, width), @base)
+  digits = digits_of(scales.rough_product(@significand, @base, -place, @exponent, width), @base)
   last = digits.find_last_where(digit => digit != 0) else panic("the first digit isn't zero")
   Sample {
     size: digits.size,

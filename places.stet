@@ -9,12 +9,12 @@ import ./arithmetic/nat { Nat }
 import ./arithmetic/positional
 import ./arithmetic/positional { are_digits, number_of }
 import ./base { Base }
+import ./digits { digits_of }
 import ./float
 import ./rounding as rules
 import ./rounding { Dropped, Sign }
 import ./scale as scales
 import ./scale { Floor, Scale }
-import ./shortest { digits_of }
 import ./writer
 
 // `rough_first_place` can lose one place by going by the value's top bit alone, and one more to the

@@ -1,9 +1,12 @@
 // Multiplies a number by a power of a radix and a power of two. Reading and printing both come down
-// to this, and both need only the product's whole part and whether there's any more.
+// to this. The exact power can be far longer than the product, so only its leading bits are worked
+// out, with a bound on the error.
 //
-// The exact power can be far longer than the product, so only its leading bits are worked out, with
-// a bound on the error. If that leaves the answer in doubt, twice as many are tried. That ends, at
-// the latest, when the power is exact.
+// A `Scale` gives the product's exact whole part, and whether there's any more. If the error leaves
+// that in doubt, it tries twice as many bits. That ends, at the latest, when the power is exact.
+//
+// `rough_product` tries once and settles no doubt, so its answer can be a little off. It's only for
+// judging a text's length, and no digit that's read or printed comes from it.
 part proofs/scale
 
 import ./arithmetic/approximation
@@ -122,8 +125,8 @@ fn Scale.apply_long(edit self, number: Nat) -> Floor {
 }
 
 // Returns a whole number that's within 0.51 of number * radix^count * 2^shift, which has to be less
-// than 2^width. It uses only leading bits and settles no doubt, so its cost follows from `width`.
-pub fn estimate(number: Nat, base: Base, count: Int, shift: Int, width: Int) -> Nat {
+// than 2^width. Its cost follows from `width`, however long the number or the exact power is.
+pub fn rough_product(number: Nat, base: Base, count: Int, shift: Int, width: Int) -> Nat {
   power = Power(base.odd_part, count.abs(), width + spare_bits)
   excess = max(number.bit_width() - width - spare_bits, 0)
   leading = number.shifted(-excess)

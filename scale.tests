@@ -38,7 +38,7 @@ test "a product that is whole, or only just isn't, is told apart" {
   }
 }
 
-test "an estimate is within 0.51 of the product" (seed: u64, count: Count, width: Width) {
+test "a rough product is within 0.51 of the product" (seed: u64, count: Count, width: Width) {
   radix = each(u64(2), 3, 10, 1_000_003)
   base = Base(Int(radix))
   number = Nat.from_limbs(List.filled(each(1, 20), seed | 1))
@@ -46,7 +46,7 @@ test "an estimate is within 0.51 of the product" (seed: u64, count: Count, width
   top = to_big(number).mul(exact_power(radix, count)).shl(max(shift, 0))
   bottom = exact_power(radix, -count).shl(max(-shift, 0))
 
-  guess = to_big(estimate(number, base, count, shift, width)).mul(bottom)
+  guess = to_big(rough_product(number, base, count, shift, width)).mul(bottom)
   error = guess.to_integer().sub(top.to_integer()).magnitude
   expect error.mul(big.Nat.from_u64(100)).compare(bottom.mul(big.Nat.from_u64(51))) <= 0
 }

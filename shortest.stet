@@ -13,6 +13,7 @@ import ./arithmetic/nat { Nat }
 import ./arithmetic/positional
 import ./arithmetic/positional { are_digits, number_of }
 import ./base { Base }
+import ./digits { digits_of }
 import ./float
 import ./float { Format }
 import ./scale as scales
@@ -261,50 +262,4 @@ fn Candidates.nearest(self) -> Nat {
   // The interval reaches at least as far above the value as below, so only its bottom can be
   // missed.
   if nearest.is_less(@low) { @low } else { nearest }
-}
-
-// Zero has no digits.
-pub fn digits_of(number: Nat, base: Base) -> List<Int> {
-  claim number_of(result, base.radix) == number.value()
-  claim are_digits(result, base.radix) and result.first() != 0
-
-  if number.to_u64() is some(word) and word < base.chunk_scale { return unpack([word], base) }
-  unpack(positional.to_digits(number, base.chunk_scale), base)
-}
-
-fn unpack(chunks: [u64], base: Base) -> List<Int> {
-  proved require are_digits(chunks, base.chunk_scale)
-
-  claim number_of(result, base.radix) == number_of(chunks, base.chunk_scale)
-  claim are_digits(result, base.radix) and result.first() != 0
-
-  radix = u64(base.radix)
-  var digits = List.filled(chunks.size * base.chunk_size, 0)
-  for index, chunk in chunks {
-    invariant number_of(digits[..index * base.chunk_size], radix)
-      == number_of(chunks[..index], base.chunk_scale)
-
-    spec (start, end, before) = (index * base.chunk_size, (index + 1) * base.chunk_size, digits)
-    var rest = chunk
-    for at in reverse index * base.chunk_size..(index + 1) * base.chunk_size {
-      invariant digits.size == before.size
-        and digits[..start] == before[..start]
-        and are_digits(digits, radix)
-      invariant rest * base.radix.power(end - at) + number_of(digits[at..end], radix) == chunk
-      invariant rest < base.radix.power(at - start)
-
-      // Dividing by a constant is several times as fast.
-      quotient = if radix == 10 { rest / 10 } else { rest / radix }
-      digits[at] = Int(rest - quotient * radix)
-      proof positional.digit_in_front(digits[at..end], radix, quotient, at - start)
-      rest = quotient
-    }
-
-    proof positional.split_digits(digits[..end], radix, start)
-  }
-
-  zeros = digits.find_where(digit => digit != 0) else digits.size
-  proof positional.zeros_in_front(digits, radix, zeros)
-  digits.remove_range(0, zeros)
-  digits
 }
