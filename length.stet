@@ -8,6 +8,7 @@ import ./arithmetic/nat { Nat }
 import ./base { Base }
 import ./choice { DigitChoice }
 import ./digits { digits_of }
+import ./numeral { Numeral }
 import ./places
 import ./scale as scales
 import ./scale { Scale }
@@ -77,10 +78,11 @@ pub fn is_surely_over(
   text.is_over_without_end_zeros() or text.is_over_by_samples()
 }
 
-// Whether the plain layout has too many digits for digits * radix^place, once it has added zeros.
-// For a shortest text, `is_surely_over` can't always tell.
-pub fn is_over_with_zeros(digits: [Int], place: Int, base: Base, limit: Int) -> Bool {
-  least_size(max(digits.size + place, 1) + max(-place, 0), base) > room_under(limit)
+// Whether the plain layout has too many digits for a numeral, once it has added zeros. For a
+// shortest text, `is_surely_over` can't always tell.
+pub fn is_over_with_zeros(numeral: Numeral, base: Base, limit: Int) -> Bool {
+  whole_digits = max(numeral.digits.size + numeral.exponent, 1)
+  least_size(whole_digits + max(-numeral.exponent, 0), base) > room_under(limit)
 }
 
 fn room_under(limit: Int) -> Int { limit.clamp(0, most_room) }

@@ -11,6 +11,7 @@ import ./arithmetic/positional { are_digits, number_of }
 import ./base { Base }
 import ./digits { digits_of }
 import ./float
+import ./numeral { Numeral }
 import ./rounding as rules
 import ./rounding { Dropped, Sign }
 import ./scale as scales
@@ -21,16 +22,15 @@ import ./writer
 // error in the radix's logarithm.
 pub const rough_shortfall = 2
 
-// The number digits * radix^exponent, and whether that differs from the value.
-pub data Chosen { digits: List<Int>, exponent: Int, is_inexact: Bool }
+// The digits to print, and whether their number differs from the value.
+pub data Chosen { numeral: Numeral, is_inexact: Bool }
 
-// Whether these are digits of the radix, and `is_inexact` is right for a value of this size.
-pub spec fn Chosen.is_honest(self, size: Fraction, radix: Int) -> Bool {
-  radix >= 2
-    and @digits.size >= 1
-    and are_digits(@digits, radix)
-    and number_of(@digits, radix) >= 0
-    and @is_inexact == (size.compare(scaled(number_of(@digits, radix), radix, @exponent)) != 0)
+// Whether these are digits for a value of this sign and size, and `is_inexact` is right for it.
+pub spec fn Chosen.stands_for(self, sign: Sign, size: Fraction, radix: Int) -> Bool {
+  @numeral.sign == sign
+    and @numeral.radix == radix
+    and @numeral.digits.size >= 1
+    and @is_inexact == (size.compare(@numeral.size()) != 0)
 }
 
 // Whether a number has no digits but zeros below a place.
@@ -42,15 +42,15 @@ pub spec fn ends_by(size: Fraction, radix: Int, place: Int) -> Bool {
 }
 
 // Returns all the significant digits. They have to end.
-pub fn exact(significand: Nat, exponent: Int, base: Base) -> Chosen {
+pub fn exact(sign: Sign, significand: Nat, exponent: Int, base: Base) -> Chosen {
   spec size = scaled(significand.value(), 2, exponent)
 
-  claim result.is_honest(size, base.radix) and not result.is_inexact
+  claim result.stands_for(sign, size, base.radix) and not result.is_inexact
 
   end = end_place(significand, exponent, base) else panic("the digits end")
-  var chosen = round_to_place(:plus, significand, exponent, base, end, :down)
-  while chosen.digits.size > 1 and chosen.digits.last() == 0 {
-    proof last_zero_adds_nothing(size, chosen.digits, base.radix, chosen.exponent)
+  var chosen = round_to_place(sign, significand, exponent, base, end, :down)
+  while chosen.numeral.digits.size > 1 and chosen.numeral.digits.last() == 0 {
+    proof last_zero_adds_nothing(size, chosen.numeral.digits, base.radix, chosen.numeral.exponent)
     chosen.drop_zero()
   }
 
@@ -71,28 +71,28 @@ pub fn round_to_count(
   spec size = scaled(significand.value(), 2, exponent)
   spec radix = base.radix
 
-  claim result.is_honest(size, radix) and result.digits.size == count
+  claim result.stands_for(sign, size, radix) and result.numeral.digits.size == count
   claim every rounded: Fraction {
-    if rounded.compare(scaled(number_of(result.digits, radix), radix, result.exponent)) == 0 {
+    if rounded.compare(result.numeral.size()) == 0 {
       rules.rounds_to_digits(size, rounded, radix, count, sign, rounding)
     }
   }
 
   place = first_place(significand, exponent, base) - count + 1
   var chosen = round_to_place(sign, significand, exponent, base, place, rounding)
-  spec (digits, steps) = (chosen.digits, number_of(chosen.digits, radix))
+  spec (digits, steps) = (chosen.numeral.digits, number_of(chosen.numeral.digits, radix))
   proof if significand.value() > 0 {
     only_a_carry_adds_a_digit(size, digits, radix, place, count, sign, rounding)
   }
 
   // A carry into a new place leaves a zero too many at the end.
-  if chosen.digits.size > count {
+  if chosen.numeral.digits.size > count {
     proof last_zero_adds_nothing(size, digits, radix, place)
     chosen.drop_zero()
   }
 
   prove every rounded: Fraction {
-    if rounded.compare(scaled(number_of(chosen.digits, radix), radix, chosen.exponent)) == 0 {
+    if rounded.compare(chosen.numeral.size()) == 0 {
       rules.rounds_to_digits(size, rounded, radix, count, sign, rounding)
     }
   } by {
@@ -104,8 +104,8 @@ pub fn round_to_count(
 }
 
 fn Chosen.drop_zero(edit self) {
-  _ = @digits.pop()
-  @exponent += 1
+  _ = @numeral.digits.pop()
+  @numeral.exponent += 1
 }
 
 // Returns the digits from the first that isn't zero down to `place`.
@@ -120,11 +120,18 @@ pub fn round_to_place(
   spec size = scaled(significand.value(), 2, exponent)
   spec radix = base.radix
 
-  claim result.is_honest(size, radix) and result.exponent == place
-  claim rules.rounds_to_place(size, number_of(result.digits, radix), radix, place, sign, rounding)
+  claim result.stands_for(sign, size, radix) and result.numeral.exponent == place
+  claim rules.rounds_to_place(
+    size,
+    number_of(result.numeral.digits, radix),
+    radix,
+    place,
+    sign,
+    rounding,
+  )
   claim if ends_by(size, radix, place) { not result.is_inexact }
-  claim result.digits[0] != 0 or number_of(result.digits, radix) == 0
-  claim if significand.value() == 0 { result.digits.size == 1 + max(-place, 0) }
+  claim result.numeral.digits[0] != 0 or number_of(result.numeral.digits, radix) == 0
+  claim if significand.value() == 0 { result.numeral.digits.size == 1 + max(-place, 0) }
 
   // The zeros after the value's last digit take no arithmetic.
   last = max(place, end_place(significand, exponent, base) else place)
@@ -155,7 +162,8 @@ pub fn round_to_place(
     }
   }
 
-  Chosen { digits, exponent: place, is_inexact: dropped != :nothing }
+  numeral = Numeral { sign, radix: base.radix, digits, exponent: place }
+  Chosen { numeral, is_inexact: dropped != :nothing }
 }
 
 // Returns a place below which all the digits are zeros, or none if they never end. It's the place

@@ -162,21 +162,24 @@ pub fn print_as(
         fail :too_long
       }
 
-      Chosen { digits, exponent: place, is_inexact } = match choice {
+      var chosen = match choice {
         :significant(count) =>
           places.round_to_count(value.sign, significand, exponent, base, count, rounding)
         :places(count) =>
           places.round_to_place(value.sign, significand, exponent, base, -count, rounding)
-        :exact => places.exact(significand, exponent, base)
+        :exact => places.exact(value.sign, significand, exponent, base)
         :shortest => choose_shortest(value, radix)
       }
 
-      if layout == :plain and length.is_over_with_zeros(digits, place, base, limit) {
+      if layout == :plain and length.is_over_with_zeros(chosen.numeral, base, limit) {
         fail :too_long
       }
 
-      sign = if unsigned_zeros and choice.may_drop_sign(digits) { Sign.plus } else { value.sign }
-      numeral = Numeral { sign, radix, digits, exponent: place }
+      if unsigned_zeros and choice.may_drop_sign(chosen.numeral.digits) {
+        chosen.numeral.sign = :plus
+      }
+
+      Chosen { numeral, is_inexact } = chosen
       text = writer.finite(numeral, if choice is :places(_) { :plain } else { layout })
       proof if grammar.meaning(text, radix) is some(:finite(written)) {
         size = fraction.scaled(significand.value(), 2, exponent)
@@ -185,7 +188,7 @@ pub fn print_as(
           written.number,
           written.exponent - written.places,
           positional.number_of(numeral.digits, radix),
-          place,
+          numeral.exponent,
           radix,
         )
         prove written.sign == choice.sign_for(written, value, unsigned_zeros)
@@ -204,12 +207,10 @@ pub fn print_as(
 
 fn choose_shortest(value: Float, radix: Radix) -> Chosen {
   claim value.magnitude is :finite(significand, exponent)
-    and result.is_honest(fraction.scaled(significand.value(), 2, exponent), radix)
-    and value.is_nearest_to(
-      fraction.scaled(positional.number_of(result.digits, radix), radix, result.exponent)
-    )
+    and result.stands_for(value.sign, fraction.scaled(significand.value(), 2, exponent), radix)
+    and value.is_nearest_to(result.numeral.size())
 
-  var numeral = shortest_numeral(value, radix) else panic("the value is finite")
+  numeral = shortest_numeral(value, radix) else panic("the value is finite")
   back = read_numeral(numeral, value.format)
   proof {
     size = numeral.size()
@@ -217,7 +218,7 @@ fn choose_shortest(value: Float, radix: Radix) -> Chosen {
     float.one_result_is_right(back, expected, size, value.format, value.sign, :half_even)
   }
 
-  Chosen { digits: take numeral.digits, exponent: numeral.exponent, is_inexact: back.is_inexact }
+  Chosen { numeral, is_inexact: back.is_inexact }
 }
 
 // Rounds a numeral's exact value to the format.
@@ -261,8 +262,7 @@ pub fn shortest_numeral(value: Float, radix: Radix = 10) -> Numeral? {
   }
 
   :finite(significand, exponent) = value.magnitude else return none
-  var found = shortest.find(value.format, significand, exponent, Base(radix))
-  Numeral { sign: value.sign, radix, digits: take found.digits, exponent: found.exponent }
+  shortest.find(value.format, value.sign, significand, exponent, Base(radix))
 }
 
 // Returns an F64 as a value of binary64, or none for a NaN.

@@ -16,11 +16,10 @@ import ./base { Base }
 import ./digits { digits_of }
 import ./float
 import ./float { Format }
+import ./numeral { Numeral }
+import ./rounding { Sign }
 import ./scale as scales
 import ./scale { Floor, Scale }
-
-// The number digits * radix^exponent. The last digit isn't zero, unless the number is.
-pub data Shortest { digits: List<Int>, exponent: Int }
 
 // The number digits * 2^twos.
 pub data WithTwos { digits: List<Int>, twos: Int }
@@ -33,19 +32,13 @@ pub spec data Rival { number: Int, exponent: Int } where number >= 0
 type Candidates { low: Nat, high: Nat, doubled: Floor, exponent: Int }
 
 // The significand and the exponent are those of a value of the format. If several numbers have the
-// fewest digits, this returns the one that's nearest to the value.
-pub fn find(format: Format, significand: Nat, exponent: Int, base: Base) -> Shortest {
+// fewest digits, this returns the one that's nearest to the value. Its last digit isn't zero,
+// unless the value is.
+pub fn find(format: Format, sign: Sign, significand: Nat, exponent: Int, base: Base) -> Numeral {
   proved require format.has_value(significand.value(), exponent)
 
-  claim are_digits(result.digits, base.radix) and number_of(result.digits, base.radix) >= 0
-  claim format.rounds_to(
-    scaled(number_of(result.digits, base.radix), base.radix, result.exponent),
-    significand.value(),
-    exponent,
-    :plus,
-    :half_even,
-  )
-
+  claim result.sign == sign and result.radix == base.radix
+  claim format.rounds_to(result.size(), significand.value(), exponent, :plus, :half_even)
   claim result.digits.size >= 1
   claim every rival: Rival {
     if result.digits.size > 1 and rival.number < base.radix.power(result.digits.size - 1) {
@@ -61,7 +54,7 @@ pub fn find(format: Format, significand: Nat, exponent: Int, base: Base) -> Shor
 
   if significand.is_zero() {
     proof float.zero_is_exact(scaled(0, base.radix, 0), exponent, :plus, :half_even)
-    return Shortest { digits: [0], exponent: 0 }
+    return Numeral { sign, radix: base.radix, digits: [0], exponent: 0 }
   }
 
   spec interval = Interval { format, significand: significand.value(), exponent, radix: base.radix }
@@ -115,7 +108,7 @@ pub fn find(format: Format, significand: Nat, exponent: Int, base: Base) -> Shor
     nothing_is_shorter(candidates, interval, found, zeros, digits.size, rival)
   }
 
-  Shortest { digits, exponent: last_place }
+  Numeral { sign, radix: base.radix, digits, exponent: last_place }
 }
 
 // Whether this is exactly significand * 2^exponent, and nothing with fewer digits comes close.
