@@ -10,6 +10,8 @@ import ./arithmetic/positional
 import ./base as bases
 import ./base { Base }
 import ./choice as choices
+import ./choosing
+import ./choosing { Chosen }
 import ./float
 import ./grammar
 import ./grammar { Written }
@@ -18,7 +20,6 @@ import ./machine
 import ./numeral as numerals
 import ./parser
 import ./places
-import ./places { Chosen }
 import ./reading
 import ./rounding as rules
 import ./shortest
@@ -162,15 +163,7 @@ pub fn print_as(
         fail :too_long
       }
 
-      var chosen = match choice {
-        :significant(count) =>
-          places.round_to_count(value.sign, significand, exponent, base, count, rounding)
-        :places(count) =>
-          places.round_to_place(value.sign, significand, exponent, base, -count, rounding)
-        :exact => places.exact(value.sign, significand, exponent, base)
-        :shortest => choose_shortest(value, radix)
-      }
-
+      var chosen = choosing.choose(value, choice, base, rounding)
       if layout == :plain and length.is_over_with_zeros(chosen.numeral, base, limit) {
         fail :too_long
       }
@@ -203,22 +196,6 @@ pub fn print_as(
 
   if printed.text.size > limit { fail :too_long }
   printed
-}
-
-fn choose_shortest(value: Float, radix: Radix) -> Chosen {
-  claim value.magnitude is :finite(significand, exponent)
-    and result.stands_for(value.sign, fraction.scaled(significand.value(), 2, exponent), radix)
-    and value.is_nearest_to(result.numeral.size())
-
-  numeral = shortest_numeral(value, radix) else panic("the value is finite")
-  back = read_numeral(numeral, value.format)
-  proof {
-    size = numeral.size()
-    expected = Rounded { value, is_inexact: not value.is_exactly(size), did_overflow: false }
-    float.one_result_is_right(back, expected, size, value.format, value.sign, :half_even)
-  }
-
-  Chosen { numeral, is_inexact: back.is_inexact }
 }
 
 // Rounds a numeral's exact value to the format.
