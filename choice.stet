@@ -3,6 +3,7 @@ import ./arithmetic/fraction
 import ./float { Float }
 import ./grammar { Written }
 import ./rounding as rules
+import ./writer { Layout }
 
 // Which digits to print.
 pub type DigitChoice = significant(Int) | places(Int) | exact | shortest
@@ -27,6 +28,11 @@ pub fn DigitChoice.has_too_small_count(self) -> Bool {
     :places(count) => count < 0
     :exact | :shortest => false
   }
+}
+
+// Places are counted from the point, so they're plain whatever layout was asked for.
+internal fn DigitChoice.layout_for(self, asked: Layout) -> Layout {
+  if self is :places(_) { :plain } else { asked }
 }
 
 // Whether unsigned zeros apply to these digits. An exact or shortest text has to read back as the

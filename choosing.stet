@@ -32,7 +32,7 @@ spec fn Chosen.stands_for(self, sign: Sign, size: Fraction, radix: Int) -> Bool 
 }
 
 // The value has to be finite, and if all its digits are chosen, they have to end.
-pub fn choose(value: Float, choice: DigitChoice, base: Base, rounding: Round) -> Chosen {
+pub inline fn choose(value: Float, choice: DigitChoice, base: Base, rounding: Round) -> Chosen {
   proved require not choice.has_too_small_count()
 
   :finite(significand, exponent) = value.magnitude else panic("the value is finite")

@@ -56,6 +56,7 @@ type Outline {
 // one each.
 data Sample { size: Int, width: Int, end: Int, to_end: Int, extra: Int }
 
+// `layout` is the one that the text will be written in.
 pub fn is_surely_over(
   significand: Nat,
   exponent: Int,
@@ -78,9 +79,11 @@ pub fn is_surely_over(
   text.is_over_without_end_zeros() or text.is_over_by_samples()
 }
 
-// Whether the plain layout has too many digits for a numeral, once it has added zeros. For a
-// shortest text, `is_surely_over` can't always tell.
-pub fn is_over_with_zeros(numeral: Numeral, base: Base, limit: Int) -> Bool {
+// A plain text has all of its numeral's digits, and zeros between those and the point. This is for
+// once the digits are known, since `is_surely_over` can't always tell for a shortest text.
+pub fn is_over_with_zeros(numeral: Numeral, base: Base, layout: Layout, limit: Int) -> Bool {
+  if layout != :plain { return false }
+
   whole_digits = max(numeral.digits.size + numeral.exponent, 1)
   least_size(whole_digits + max(-numeral.exponent, 0), base) > room_under(limit)
 }

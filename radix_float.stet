@@ -10,16 +10,13 @@ import ./arithmetic/positional
 import ./base as bases
 import ./base { Base }
 import ./choice as choices
-import ./choosing
-import ./choosing { Chosen }
 import ./float
 import ./grammar
 import ./grammar { Written }
-import ./length
 import ./machine
 import ./numeral as numerals
 import ./parser
-import ./places
+import ./printing
 import ./reading
 import ./rounding as rules
 import ./shortest
@@ -153,44 +150,8 @@ pub fn print_as(
   if choice.has_too_small_count() { fail :count_too_small }
 
   printed = match value.magnitude {
-    :finite(significand, exponent) => {
-      base = Base(radix)
-      if choice is :exact and places.end_place(significand, exponent, base) is none {
-        fail :endless_digits
-      }
-
-      if length.is_surely_over(significand, exponent, base, choice, layout, limit) {
-        fail :too_long
-      }
-
-      var chosen = choosing.choose(value, choice, base, rounding)
-      if layout == :plain and length.is_over_with_zeros(chosen.numeral, base, limit) {
-        fail :too_long
-      }
-
-      if unsigned_zeros and choice.may_drop_sign(chosen.numeral.digits) {
-        chosen.numeral.sign = :plus
-      }
-
-      Chosen { numeral, is_inexact } = chosen
-      text = writer.finite(numeral, if choice is :places(_) { :plain } else { layout })
-      proof if grammar.meaning(text, radix) is some(:finite(written)) {
-        size = fraction.scaled(significand.value(), 2, exponent)
-        positional.digits_are_bounded(numeral.digits, radix)
-        fraction.zeros_match(
-          written.number,
-          written.exponent - written.places,
-          positional.number_of(numeral.digits, radix),
-          numeral.exponent,
-          radix,
-        )
-        prove written.sign == choice.sign_for(written, value, unsigned_zeros)
-        fraction.compare_chains(written.size(radix), numeral.size(), size)
-        float.equals_have_same_nearest(value, written.size(radix), numeral.size())
-      }
-
-      Printed { text, is_inexact }
-    }
+    :finite(_, _) =>
+      printing.finite(value, choice, Base(radix), rounding, layout, limit, unsigned_zeros)
     :infinite => Printed { text: writer.infinity(value.sign, radix), is_inexact: false }
   }
 
