@@ -36,6 +36,8 @@ pub Float is Equal
 pub data Rounded { value: Float, is_inexact: Bool, did_overflow: Bool }
 
 // What holds of every finite number that's rounded, whatever the arithmetic came to.
+// `is_rounding_of` includes this, so it's only claimed apart by `overflow` and `finish`, which
+// aren't given the number.
 pub spec fn Rounded.is_honest(self, format: Format, sign: Sign, rounding: Round) -> Bool {
   is_toward_zero = (rounding, sign) is (:down, _) | (:floor, :plus) | (:ceiling, :minus)
   @value.format == format
@@ -210,7 +212,6 @@ pub fn Format.round(
 ) -> Rounded {
   spec size = fraction.scaled(significand.value(), 2, exponent)
 
-  claim result.is_honest(self, sign, rounding)
   claim result.is_rounding_of(size, self, sign, rounding)
 
   if significand.is_zero() { return exactly(@zero(sign)) }

@@ -161,7 +161,6 @@ pub fn print_as(
 
 // Rounds a numeral's exact value to the format.
 pub fn read_numeral(numeral: Numeral, format: Format, rounding: Round = :half_even) -> Rounded {
-  claim result.is_honest(format, numeral.sign, rounding)
   claim result.is_rounding_of(numeral.size(), format, numeral.sign, rounding)
 
   reading.round(numerals.to_exact(numeral), format, rounding)

@@ -27,7 +27,6 @@ pub fn round(number: Exact, format: Format, rounding: Round) -> Rounded {
   require number.exponent.abs() <= 2 * far_exponent, number.twos.abs() <= far_exponent
   proved require number.twos == 0 or number.digits.base.odd_part == 1
 
-  claim result.is_honest(format, number.sign, rounding)
   claim result.is_rounding_of(number.size(), format, number.sign, rounding)
 
   // A number that's a few bits or more out of range is settled from its first word of digits, and

@@ -95,7 +95,9 @@ pub spec fn rounds_to_digits(
   }
 }
 
-// Each mode does what its name says. The exact magnitude is `kept` steps and `rest` more.
+// Each mode does what its name says. The exact magnitude is `kept` steps and `rest` more. Nothing
+// calls this lemma, since it's a check of its own on `rounds_away`, by the error that each mode
+// leaves.
 pub proof fn each_mode_keeps_its_promise(
   rounding: Round,
   sign: Sign,

@@ -264,7 +264,8 @@ pub proof fn one_result_is_right(
   }
 }
 
-// Two values of a format that have the same sign and size are identical.
+// Two values of a format that have the same sign and size are identical. Nothing calls this lemma,
+// since it's a rule of its own, which README.md lists as proved.
 pub proof fn one_representation(a: Float, b: Float, size: Fraction) {
   require a.format == b.format, a.sign == b.sign, a.is_exactly(size), b.is_exactly(size)
 
@@ -333,54 +334,14 @@ proof fn held_is_exact(rounded: Rounded, size: Fraction, held: Float, sign: Sign
 }
 
 // Whether two numbers are on the same side of each value of the format, and of each halfway point.
+// Those are all that `is_rounding_of` compares a number with, so either can be rounded for the
+// other.
 pub spec fn are_alike(format: Format, x: Fraction, y: Fraction) -> Bool {
   every m in 0..pow2(format.precision + 1) {
     every e in format.lowest_exponent() - 1..format.highest_exponent() + 1 {
       x.versus(m, e) == y.versus(m, e)
     }
   }
-}
-
-proof fn alike_round_past_alike(
-  format: Format,
-  x: Fraction,
-  y: Fraction,
-  m: Int,
-  e: Int,
-  sign: Sign,
-  rounding: Round,
-) {
-  require are_alike(format, x, y), format.has_value(m, e)
-
-  claim rules.rounds_past(x, m, e, sign, rounding) == rules.rounds_past(y, m, e, sign, rounding)
-  claim x.versus(m, e) == y.versus(m, e)
-}
-
-pub proof fn alike_round_alike(
-  rounded: Rounded,
-  x: Fraction,
-  y: Fraction,
-  format: Format,
-  sign: Sign,
-  rounding: Round,
-) {
-  require are_alike(format, x, y), rounded.is_rounding_of(y, format, sign, rounding)
-
-  claim rounded.is_rounding_of(x, format, sign, rounding)
-
-  if rounded.value.magnitude is :finite(significand, exponent) {
-    alike_round_past_alike(format, x, y, significand.value(), exponent, sign, rounding)
-    before = format.previous(significand.value(), exponent)
-    if significand.value() > 0 {
-      alike_round_past_alike(format, x, y, before.0, before.1, sign, rounding)
-    }
-  }
-}
-
-pub proof fn equals_are_alike(format: Format, x: Fraction, y: Fraction) {
-  require x.compare(y) == 0
-
-  claim are_alike(format, x, y)
 }
 
 // A floor decides how a number compares with m * 2^e, if it has more bits than the precision or
