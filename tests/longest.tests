@@ -1,14 +1,44 @@
-// A text of more than 2^48 characters can't be held, so it has to be refused under any limit. These
-// tests count a text's characters without writing it, and ask for the first that's too long.
+// A text of more than 2^48 characters can't be held, so it has to be refused under any limit.
 import radix_float { DigitChoice, Float, Format, Layout, Nat, Sign, print_as, shortest_numeral }
 import random
 import random { Rng }
 import ./samples
+import ./shorthand { double, power_of_two }
 
 const longest = 1 << 48
 
-// The value is significand * 2^exponent. That significand is odd, and the radix's odd part divides
-// it just `odd_factors` times.
+test "a huge count is refused under any limit" {
+  value = double(each("1.5", "0", "5e-324"))
+  count = each(Int.max_value(), Int.max_value() - 1, 1 << 60)
+  limit = each(Int.min_value(), 0, 1_000_000, Int.max_value())
+  choice: DigitChoice = each(:significant(count), :places(count))
+  expect print_as(value, choice, each(2, 10, 60), limit: limit) fails :too_long
+}
+
+test "a text just past 2^48 characters is refused under the largest limit" {
+  (literal, choice, layout) = each(
+    ("1.5", DigitChoice.places((1 << 48) - 1), Layout.automatic),
+    ("0", DigitChoice.places((1 << 48) - 1), Layout.automatic),
+    ("-1.5", DigitChoice.places((1 << 48) - 2), Layout.automatic),
+    ("1.5", DigitChoice.significant(1 << 48), Layout.automatic),
+    ("1.5", DigitChoice.significant((1 << 48) - 2), Layout.scientific),
+  )
+
+  expect print_as(double(literal), choice, layout: layout, limit: Int.max_value()) fails :too_long
+}
+
+test "the zeros before a text's digits count toward 2^48 characters" {
+  (count, limit) = (200_000_000_000_000, Int.max_value())
+  tiny = power_of_two(-count)
+  expect print_as(tiny, :significant(count), 2, layout: :plain, limit: limit) fails :too_long
+
+  tinier = power_of_two(-300_000_000_000_000)
+  expect print_as(tinier, :exact, layout: :plain, limit: limit) fails :too_long
+}
+
+// The last test counts a text's characters without writing it, and asks for the first that's too
+// long. A request's value is significand * 2^exponent. That significand is odd, and the radix's odd
+// part divides it just `odd_factors` times.
 data Request {
   sign: Sign,
   significand: Nat,

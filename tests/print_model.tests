@@ -1,4 +1,4 @@
-// A slow and plain version of `print_as`, written from the ticket's words, on exact fractions.
+// A slow and plain version of `print_as`, written from README.md's words, on exact fractions.
 import big
 import radix_float { DigitChoice, Float, Layout, Numeral, Printed, Refusal, Sign, shortest_numeral }
 import ./model
@@ -71,7 +71,7 @@ fn all_digits(exact: Fraction, radix: Int) -> Steps {
   round(exact, :plus, radix, number.place + zeros, :down)
 }
 
-// The ticket says that these are chosen as before, and shortest.tests checks how that is.
+// README.md says that these are the digits of `shortest_numeral`, which shortest.tests checks.
 fn shortest(value: Float, radix: Int) -> Steps {
   numeral = shortest_numeral(value, radix) else panic("the value is finite")
   steps = model.magnitude_of(Numeral { ..numeral, exponent: 0 }).top
