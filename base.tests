@@ -1,10 +1,10 @@
-import big { Nat }
+import ./tests/exact { exact_power }
 
 test "logarithms agree with exact powers" {
   radix = each(2, 3, 10, 36, 37, 60, 1 << 32, (1 << 32) + 1, Int.max_value())
   base = Base(radix)
   for count in 0..40 {
-    width = Nat.from_u64(u64(radix)).pow(count).bit_length()
+    width = exact_power(u64(radix), count).bit_length()
     expect width - 2 <= base.bits_in(count) <= width - 1
     expect count - 1 <= base.digits_in(width) <= count
     expect base.digits_in(width - 1) < count

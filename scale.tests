@@ -1,18 +1,20 @@
 import big
+import ./tests/exact { exact_power, to_big }
 
 type Count = Int where -400 <= it <= 400
 type Width = Int where 1 <= it <= 200
 
-fn exact_power(base: u64, count: Int) -> big.Nat { big.Nat.from_u64(base).pow(max(count, 0)) }
-
-fn to_big(number: Nat) -> big.Nat { big.Nat { limbs: copy number.limbs() } }
+// Returns number * radix^count * 2^shift, as a fraction's top and bottom.
+fn exact_product(number: Nat, radix: u64, count: Int, shift: Int) -> (big.Nat, big.Nat) {
+  top = to_big(number).mul(exact_power(radix, count)).shl(max(shift, 0))
+  (top, exact_power(radix, -count).shl(max(-shift, 0)))
+}
 
 // Scales the number so that it has about `width` bits, and compares that with exact arithmetic.
 fn expect_exact_answer(number: Nat, radix: u64, count: Int, width: Int) {
   base = Base(Int(radix))
   shift = width - number.bit_width() - Int(base.bits_in(count))
-  top = to_big(number).mul(exact_power(radix, count)).shl(max(shift, 0))
-  bottom = exact_power(radix, -count).shl(max(-shift, 0))
+  (top, bottom) = exact_product(number, radix, count, shift)
   division = top.div_rem(bottom) else panic("a power isn't zero")
 
   var scale = Scale(base, count, shift, width)
@@ -43,8 +45,7 @@ test "a rough product is within 0.51 of the product" (seed: u64, count: Count, w
   base = Base(Int(radix))
   number = Nat.from_limbs(List.filled(each(1, 20), seed | 1))
   shift = width - 2 - number.bit_width() - Int(base.bits_in(count))
-  top = to_big(number).mul(exact_power(radix, count)).shl(max(shift, 0))
-  bottom = exact_power(radix, -count).shl(max(-shift, 0))
+  (top, bottom) = exact_product(number, radix, count, shift)
 
   guess = to_big(rough_product(number, base, count, shift, width)).mul(bottom)
   error = guess.to_integer().sub(top.to_integer()).magnitude

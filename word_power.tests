@@ -1,11 +1,10 @@
 import big { Nat }
-
-fn raised(base: u64, count: Int) -> Nat { Nat.from_u64(base).pow(max(count, 0)) }
+import ./tests/exact { exact_power }
 
 // Compares significand * 2^exponent with odd^count.
 fn compare(significand: Nat, exponent: Int, odd: u64, count: Int) -> Int {
-  left = significand.mul(raised(2, exponent)).mul(raised(odd, -count))
-  left.compare(raised(odd, count).mul(raised(2, -exponent)))
+  left = significand.mul(exact_power(2, exponent)).mul(exact_power(odd, -count))
+  left.compare(exact_power(odd, count).mul(exact_power(2, -exponent)))
 }
 
 test "a power lies strictly within its error" {

@@ -1,7 +1,7 @@
 // Nat is compared with the big integers that come with the language.
-import big
 import random
 import random { Rng }
+import ../tests/exact { to_big }
 
 // Carries and borrows go wrong at limbs that are nearly empty or nearly full.
 type Limb = zero | one | half | nearly_full | full | other(u64)
@@ -18,30 +18,29 @@ table word(limb: Limb) -> u64 {
 
 fn number(parts: [Limb]) -> Nat { Nat.from_limbs(parts.map(word)) }
 
-fn Nat.big(self) -> big.Nat { big.Nat { limbs: copy @limbs() } }
-
 test "sums, differences and comparisons are right" (a: Limbs, b: Limbs) {
   (x, y) = (number(a), number(b))
-  expect x.plus(y).big() == x.big().add(y.big())
+  expect to_big(x.plus(y)) == to_big(x).add(to_big(y))
   expect x.plus(y).minus(y) == x
-  expect x.is_less(y) == (x.big().compare(y.big()) < 0)
+  expect x.is_less(y) == (to_big(x).compare(to_big(y)) < 0)
 }
 
 test "shifts are right" (a: Limbs, count: u8) {
   x = number(a)
-  expect x.shifted(count).big() == x.big().shl(count)
-  expect x.shifted(-Int(count)).big() == x.big().shr(count)
+  expect to_big(x.shifted(count)) == to_big(x).shl(count)
+  expect to_big(x.shifted(-Int(count))) == to_big(x).shr(count)
 }
 
 test "bits are found" (a: Limbs, position: u8) {
   x = number(a)
-  expect x.bit_width() == x.big().bit_length()
-  expect x.is_odd() == x.big().is_odd()
-  expect x.has_bit(position) == x.big().has_bit(position)
-  expect x.has_bits_below(position) == not x.big().low_bits(position).is_zero()
-  expect x.to_u64() == x.big().to_u64()
+  expect x.bit_width() == to_big(x).bit_length()
+  expect x.is_odd() == to_big(x).is_odd()
+  expect x.has_bit(position) == to_big(x).has_bit(position)
+  expect x.has_bits_below(position) == not to_big(x).low_bits(position).is_zero()
+  expect x.to_u64() == to_big(x).to_u64()
   if not x.is_zero() {
-    expect x.big().has_bit(x.trailing_zeros()) and x.big().low_bits(x.trailing_zeros()).is_zero()
+    expect to_big(x).has_bit(x.trailing_zeros())
+      and to_big(x).low_bits(x.trailing_zeros()).is_zero()
   }
 }
 
@@ -52,14 +51,14 @@ test "a shift that leaves nothing takes no memory" {
 
 test "products are right" (a: Limbs, b: Limbs, factor: Limb, addend: Limb) {
   (x, y) = (number(a), number(b))
-  expect x.times(y).big() == x.big().mul(y.big())
+  expect to_big(x.times(y)) == to_big(x).mul(to_big(y))
   expect x.times_word(word(factor), word(addend))
     == x.times(number([factor])).plus(number([addend]))
 }
 
 fn expect_division(x: Nat, divisor: Nat) {
   (quotient, remainder) = x.divided_by(divisor)
-  expect quotient.big().mul(divisor.big()).add(remainder.big()) == x.big()
+  expect to_big(quotient).mul(to_big(divisor)).add(to_big(remainder)) == to_big(x)
   expect remainder.is_less(divisor)
 }
 
@@ -96,7 +95,7 @@ test "long products and quotients are right" (seed: u64) {
   var rng = random.new(seed)
   (x, y) = (long_number(edit rng), long_number(edit rng))
   product = x.times(y)
-  expect product.big() == x.big().mul(y.big())
+  expect to_big(product) == to_big(x).mul(to_big(y))
   expect product.divided_by(y) == (x, Nat(0))
   expect product.minus(Nat(1)).divided_by(y) == (x.minus(Nat(1)), y.minus(Nat(1)))
   expect_division(x, y)
@@ -105,4 +104,6 @@ test "long products and quotients are right" (seed: u64) {
   expect_division(y.shifted(64 * rng.between(1, 200)).minus(Nat(1)), y)
 }
 
-test "a number is shown in decimal" (a: Limbs) { expect "{number(a)}" == number(a).big().decimal() }
+test "a number is shown in decimal" (a: Limbs) {
+  expect "{number(a)}" == to_big(number(a)).decimal()
+}

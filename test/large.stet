@@ -2,6 +2,7 @@
 // has an answer that's known without it, and has to finish far sooner than a careless method would.
 import radix_float { DigitChoice, Float, Format, InvalidLiteral, Nat, Refusal, binary64 }
 import radix_float { print, print_as, read }
+import ../tests/samples { widest }
 
 const long = 1_000_000
 const time_limit = 20s
@@ -49,7 +50,7 @@ fn check_slowest_literals() {
     read(ones, binary64, (1 << 62) + 1).value == binary64.round(:plus, Nat(1), -62).value
   })
 
-  wide = Format { precision: 53, min_exponent: -(1 << 50), max_exponent: 1 << 50 }
+  wide = widest(53)
   far = wide.round(:plus, Nat(1), 1_000_000_000_000_000).value
   for radix in [10, 35] {
     check("every digit of a far power matters", () => {
@@ -60,18 +61,17 @@ fn check_slowest_literals() {
 
 fn check_far_exponents() {
   nines = "9".repeat(long)
-  widest = Format { precision: 1 << 50, min_exponent: -(1 << 50), max_exponent: 1 << 50 }
-  check("a long exponent", () => read("1e{nines}", widest).did_overflow)
+  vast = widest(1 << 50)
+  check("a long exponent", () => read("1e{nines}", vast).did_overflow)
   check("many digits, far too large", () => read(nines, binary64).did_overflow)
-  check("many digits, far too small", () => read("{nines}e-{nines}", widest).is_inexact)
+  check("many digits, far too small", () => read("{nines}e-{nines}", vast).is_inexact)
   check("a far exponent that's in range", () => {
-    reprinted("1.25e-300000000000000", Format { ..widest, precision: 64 })
-      == "1.25e-300000000000000"
+    reprinted("1.25e-300000000000000", widest(64)) == "1.25e-300000000000000"
   })
 }
 
 fn check_high_precision() {
-  format = Format { precision: 1_000_000, min_exponent: -(1 << 40), max_exponent: 1 << 40 }
+  format = widest(1_000_000)
   digits = "1.{"234567891".repeat(33_000)}"
   check("a million bits, few digits", () => reprinted("0.1", format) == "0.1")
   check("a million bits, many digits", () => reprinted(digits, format) == digits)
@@ -91,7 +91,7 @@ fn check_long_texts() {
   })
 
   check("a million unsigned zeros", () => {
-    tiny = read("-1e-{2 * long}", Format { ..binary64, min_exponent: -(1 << 40) }).value
+    tiny = read("-1e-{2 * long}", widest(53)).value
     print_as(tiny, :places(long - 2), unsigned_zeros: true).text == "0.{"0".repeat(long - 2)}"
   })
 
@@ -112,7 +112,7 @@ fn check_refusals() {
   check("too many wide digits", () => is_too_long(tenth, :significant(450_000), Int.max_value()))
 
   bits = 100_000_000
-  format = Format { precision: bits, min_exponent: -(1 << 40), max_exponent: 1 << 40 }
+  format = widest(bits)
   above_one = Nat(1).shifted(bits - 1).plus(Nat(1))
   for exponent in [1 - bits, 0, bits] {
     value = format.round(:plus, above_one, exponent).value

@@ -1,9 +1,10 @@
 // Checks that a lower limit never makes a request much slower, whether its text is given or
 // refused. Each time is compared with that of the same request under a limit that's out of reach.
-import radix_float { DigitChoice, Float, Format, Layout, Numeral, Printed }
+import radix_float { DigitChoice, Float, Layout, Numeral, Printed }
 import radix_float { print_as, read, read_numeral }
 import random
 import random { Rng }
+import ../tests/samples { pick, widest }
 
 const out_of_reach = 1_000_000_000
 const most_tries = 12
@@ -16,10 +17,6 @@ data Request {
   choice: DigitChoice,
   radix: Int = 10,
   layout: Layout = :automatic,
-}
-
-fn wide(precision: Int) -> Format {
-  Format { precision, min_exponent: -(1 << 40), max_exponent: 1 << 40 }
 }
 
 // Returns none for a refusal.
@@ -72,7 +69,7 @@ fn ensure(name: Str, is_right: Bool) {
 fn beside(literal: Str, precision: Int, rounding: Round) -> Request {
   Request {
     name: "{literal}, read with {rounding} at {precision} bits",
-    value: read(literal, wide(precision), 10, rounding).value,
+    value: read(literal, widest(precision), 10, rounding).value,
     choice: :shortest,
   }
 }
@@ -103,7 +100,7 @@ fn check_quick_refusals() {
   nines = beside("1e-300", 1_000_000, :down).check([1000], percent: 10)
   ensure("a near exponent", nines.size == 301_036)
 
-  format = wide(300_000)
+  format = widest(300_000)
   odd_radix = read("1@-300", format, 3, :down).value
   long_run = read("1.{"0".repeat(2000)}1e-9000000000", format, 10, :up).value
   few_digits = read("{"123:".repeat(15)}123@-3000000000", format, 1000, :up).value
@@ -115,8 +112,6 @@ fn check_quick_refusals() {
     _ = request.check([45], percent: 10)
   }
 }
-
-fn pick<T: Copy>(edit rng: Rng, items: [T]) -> T { items[rng.below(items.size)] }
 
 // The value is a numeral of the request's radix, rounded. Its first digits are hardest to find when
 // the numeral is short, or has a long run of zeros or of the largest digit.
@@ -152,7 +147,7 @@ fn draw(edit rng: Rng) -> Request {
   rounding = pick(edit rng, [Round.up, :down, :half_even])
   Request {
     name: "{choice}, {layout}, of {precision} bits in radix {radix} from place {first}",
-    value: read_numeral(numeral, wide(precision), rounding).value,
+    value: read_numeral(numeral, widest(precision), rounding).value,
     choice,
     radix,
     layout,

@@ -1,5 +1,5 @@
 // A text of more than 2^48 characters can't be held, so it has to be refused under any limit.
-import radix_float { DigitChoice, Float, Format, Layout, Nat, Sign, print_as, shortest_numeral }
+import radix_float { DigitChoice, Float, Layout, Nat, Sign, print_as, shortest_numeral }
 import random
 import random { Rng }
 import ./samples
@@ -53,8 +53,7 @@ data Request {
 type Growth = more_digits | more_places | larger | smaller
 
 fn Request.value(self) -> Float {
-  precision = @significand.bit_width()
-  format = Format { precision, min_exponent: -(1 << 50), max_exponent: 1 << 50 }
+  format = samples.widest(@significand.bit_width())
   format.exact(@sign, @significand, @exponent) else panic("the value fits")
 }
 

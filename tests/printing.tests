@@ -98,7 +98,7 @@ test "zeros and infinities read back in every radix" {
 }
 
 test "the ends of the widest exponent range print and read back" {
-  format = Format { precision: each(1, 53, 200), min_exponent: -(1 << 50), max_exponent: 1 << 50 }
+  format = samples.widest(each(1, 53, 200))
   radix = each(2, 3, 10, Int.max_value())
   for value in [format.largest(:plus), try format.exact(:plus, Nat(1), format.lowest_exponent())] {
     expect read(print(value, radix), format, radix).value == value

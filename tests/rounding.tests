@@ -44,7 +44,7 @@ test "a number far out of range builds no significand that its answer doesn't ne
   var rng = random.new(seed)
   min_exponent = (1 << 49) - rng.below(99)
   format = Format { precision: 1 << 50, min_exponent, max_exponent: min_exponent + rng.below(99) }
-  wider = Format { precision: 64, min_exponent: -(1 << 50), max_exponent: 1 << 50 }
+  wider = samples.widest(64)
   (sign, significand) = (samples.pick(edit rng, Sign.all), Nat(u64(rng.between(1, 1 << 60))))
   distance = 70 + (rng.below(1 << 48) >> rng.below(48))
   for exponent in [format.max_exponent + distance, format.lowest_exponent() - distance] {

@@ -1,7 +1,6 @@
 // Short ways to write the values and the answers in cases of `print_as`.
-import radix_float { Float, Format, Nat, Printed, Sign, binary64, read }
-
-const wide = Format { precision: 53, min_exponent: -(1 << 50), max_exponent: 1 << 50 }
+import radix_float { Float, Nat, Printed, Sign, binary64, read }
+import ./samples
 
 // An exponent whose power of two has far too many digits to work out.
 pub const far = 1_000_000_000_000_000
@@ -9,7 +8,7 @@ pub const far = 1_000_000_000_000_000
 pub fn double(text: Str) -> Float { read(text, binary64).value }
 
 pub fn power_of_two(exponent: Int, sign: Sign = :plus) -> Float {
-  wide.exact(sign, Nat(1), exponent) else panic("the power is in range")
+  samples.widest(53).exact(sign, Nat(1), exponent) else panic("the power is in range")
 }
 
 pub fn exact(text: Str) -> Printed { Printed { text, is_inexact: false } }

@@ -1,4 +1,5 @@
-// Draws formats, radixes and values for the tests that compare the package with its model.
+// Formats, radixes and values for the tests to try. This isn't a .tests file, so that the scripts
+// in test/ can import it too.
 import radix_float { Float, Format, Nat, Radix, Sign }
 import random { Rng }
 
@@ -27,6 +28,11 @@ pub const radixes: List<Radix> = [
 ]
 
 pub fn pick<T: Copy>(edit rng: Rng, items: [T]) -> T { items[rng.below(items.size)] }
+
+// A format with the widest range of exponents that's allowed.
+pub fn widest(precision: Int) -> Format {
+  Format { precision, min_exponent: -(1 << 50), max_exponent: 1 << 50 }
+}
 
 pub fn format(edit rng: Rng) -> Format {
   precision = pick(edit rng, [rng.between(1, 8), rng.between(50, 66), rng.between(1, 200)])
