@@ -3,18 +3,18 @@
 import radix_float { DigitChoice, Float, Format, InvalidLiteral, Nat, Refusal, binary64 }
 import radix_float { print, print_as, read }
 import ../tests/samples { widest }
+import ./checks { ensure }
 
 const long = 1_000_000
 const time_limit = 20s
-
-data Failed { name: Text }
 
 fn check(name: Str, is_right: fn() -> Bool fails InvalidLiteral | Refusal) {
   start = Clock.monotonic()
   passed = is_right()
   elapsed = Clock.monotonic() - start
   Console.print("{name}: {if passed { "right" } else { "WRONG" }}, in {elapsed}")
-  if not passed or elapsed > time_limit { fail Failed { name } }
+  ensure(name, passed)
+  ensure(name, elapsed <= time_limit, "it took more than {time_limit}")
 }
 
 fn reprinted(text: Str, format: Format, radix: Int = 10) -> Text {

@@ -5,11 +5,10 @@ import radix_float { print_as, read, read_numeral }
 import random
 import random { Rng }
 import ../tests/samples { pick, widest }
+import ./checks { Failed, ensure }
 
 const out_of_reach = 1_000_000_000
 const most_tries = 12
-
-data Failed { why: Text }
 
 data Request {
   name: Text,
@@ -17,6 +16,10 @@ data Request {
   choice: DigitChoice,
   radix: Int = 10,
   layout: Layout = :automatic,
+}
+
+fn Request.whole_size(self) -> Int {
+  print_as(@value, @choice, @radix, layout: @layout, limit: out_of_reach).text.size
 }
 
 // Returns none for a refusal.
@@ -39,31 +42,23 @@ fn Request.run(self, limit: Int, tries: Int = 1) -> (Printed?, Int) {
 
 // Under each limit, the answer has to be right, and take at most `percent` of the whole text's
 // time. A busy machine can slow any one call, so a request that seems slow is timed again.
+// Returns the whole text.
 fn Request.check(self, limits: [Int], percent: Int = 200) -> Text {
-  (some(whole), first_time) = @run(out_of_reach) else fail Failed { why: "{@name}: no text" }
+  (some(whole), first_time) = @run(out_of_reach) else fail Failed { name: @name, why: "no text" }
   for limit in limits {
     var whole_time = first_time
     for tries in 1..=most_tries {
       (answer, time) = @run(limit, tries)
       is_right = if whole.text.size <= limit { answer == whole } else { answer is none }
-      if not is_right {
-        fail Failed { why: "{@name}: the wrong answer under {limit}" }
-      }
-
+      ensure(@name, is_right, "the wrong answer under {limit}")
       if 100 * time <= percent * whole_time { break }
-      if tries == most_tries {
-        fail Failed { why: "{@name}: {time} ns under {limit}, against {whole_time} ns" }
-      }
 
+      ensure(@name, tries < most_tries, "{time} ns under {limit}, against {whole_time} ns")
       whole_time = @run(out_of_reach, tries + 1).1
     }
   }
 
   whole.text
-}
-
-fn ensure(name: Str, is_right: Bool) {
-  if not is_right { fail Failed { why: "{name}: the wrong text" } }
 }
 
 fn beside(literal: Str, precision: Int, rounding: Round) -> Request {
@@ -158,7 +153,7 @@ fn check_drawn_requests() {
   var rng = random.new(1)
   for _ in 0..400 {
     request = draw(edit rng)
-    size = request.check([]).size
+    size = request.whole_size()
     _ = request.check([size / 100, size / 5, size / 2, size - 1, size, 2 * size])
   }
 }
