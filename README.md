@@ -1,32 +1,38 @@
 # radix_float
-Reads digit strings in any radix into binary floating-point values of any precision, and prints them
-back. Reading is correctly rounded in seven modes, however long the string, and says whether it
-overflowed or was inexact. Printing uses the fewest digits that read back as the same value, or else
-the digits, places and layout that you choose.
+This package reads digit strings in any radix into binary floating-point values of any precision, and
+prints them back. A cross-compiler can use it to read literals for a machine with different floats, and an
+exporter can use it to write measurements compactly without loss.
 
-Add it to a project with `stet add PATH/TO/THIS/FOLDER local/radix_float`. Then:
+Reading is correctly rounded in seven modes, however long the string is, and says whether the result
+overflowed or was inexact. Printing uses the fewest digits that read back as the same value, or else the
+digits, places and layout that you choose. That those answers are right is proved. How long they take, and
+when a text is refused for its length, is only tested. [The full list](#whats-proved-and-whats-tested) is below.
+
+## Reading a literal and printing it back
+Add the package to your project with `stet add PATH/TO/THIS/FOLDER local/radix_float`. Put this in
+src/main.stet, and run it with `stet run src/main.stet`.
 
 ```stet
-import local/radix_float { Format, Nat, binary32, print, read }
+import local/radix_float { binary32, print, read }
 
 fn main() {
   tenth = read("0.1", binary32)  // This fails with InvalidLiteral if the text isn't a literal.
-  if tenth.value.magnitude is :finite(significand, exponent) {
-    Console.print("{significand} * 2^{exponent}")  // 13421773 * 2^-27
-  }
-
-  Console.print("{tenth.is_inexact} {tenth.did_overflow}")  // true false
-  Console.print(print(tenth.value))  // 0.1
-  Console.print(print(tenth.value, radix: 16))  // cccccdp-27
-
-  tiny = Format { precision: 4, min_exponent: -6, max_exponent: 7 }
-  Console.print(print(read("1000", tiny).value))  // inf
-  Console.print(print(read("1000", tiny, rounding: :down).value))  // 240
-  Console.print(print(tiny.round(:minus, Nat(3), -2).value, radix: 60))  // -0.45
+  Console.print("inexact: {tenth.is_inexact}")
+  Console.print("overflowed: {tenth.did_overflow}")
+  Console.print(print(tenth.value))
 }
 ```
 
-demo/main.stet is a longer example. Build it with `stet build demo/main.stet -o tmp/demo`.
+binary32 can't hold a tenth exactly, but `0.1` is still the shortest text for the value that's nearest.
+
+```text
+inexact: true
+overflowed: false
+0.1
+```
+
+demo/main.stet is a longer example, which `stet run demo/main.stet` runs from this folder. If your texts
+or formats come from strangers, read [Input that you don't trust](#input-that-you-dont-trust) too.
 
 ## Calls
 | Call | What it does |
@@ -38,14 +44,14 @@ demo/main.stet is a longer example. Build it with `stet build demo/main.stet -o 
 | `format.exact(sign, significand, exponent)` | Makes the value significand * 2^exponent, or returns none if the format can't hold it. |
 | `format.round(sign, significand, exponent, rounding)`, `value.round_to(format, rounding)` | Round to a format, and return a `Rounded`. |
 | `format.zero(sign)`, `format.largest(sign)`, `format.infinity(sign)` | Make those values. |
-| `from_f64(number)`, `to_f64(value)` | Convert exactly, or return none. |
+| `from_f64(number)`, `to_f64(value)` | Convert exactly, or return none for a NaN or a value that no F64 holds. |
 
+## Formats, values and rounding
 **A `Format`** is described as in IEEE 754. Its precision counts the leading bit, and its normal values
 are 1.xxx * 2^e for each e from `min_exponent` to `max_exponent`, with subnormals below them. All three
 numbers have to be within 2^50, so that exponents fit in an Int. `binary16`, `binary32`, `binary64`,
 `binary128`, `bfloat16` and `x87_extended` are ready-made. A radix is any Int from 2 up. A format, a
-radix or a numeral's digit that's out of range panics, so check numbers from outside with
-`Format.checked` and `Radix.of`.
+radix or a numeral's digit that's out of range panics.
 
 **A `Float`** has a `format`, a `sign` and a `magnitude`, which is `:finite(significand, exponent)` or
 `:infinite`. There's no NaN. A normal significand has exactly `precision` bits. Zero and the subnormals
@@ -56,6 +62,26 @@ have fewer, and their exponent is `format.lowest_exponent()`. So `==` means iden
 `:up` (away from zero), `:down` (toward zero), `:ceiling` and `:floor`. As in IEEE 754, a number
 overflows if it's still too large once it's rounded to the precision. It then becomes an infinity, or
 the largest finite value if the mode rounds it toward zero.
+
+This example looks inside a value, and then uses a format of four bits and two other radixes.
+
+```stet
+import local/radix_float { Format, Nat, binary32, print, read }
+
+fn main() {
+  tenth = read("0.1", binary32).value
+  if tenth.magnitude is :finite(significand, exponent) {
+    Console.print("{significand} * 2^{exponent}")  // 13421773 * 2^-27
+  }
+
+  Console.print(print(tenth, radix: 16))  // cccccdp-27
+
+  tiny = Format { precision: 4, min_exponent: -6, max_exponent: 7 }
+  Console.print(print(read("1000", tiny).value))  // inf
+  Console.print(print(read("1000", tiny, rounding: :down).value))  // 240
+  Console.print(print(tiny.round(:minus, Nat(3), -2).value, radix: 60))  // -0.45
+}
+```
 
 ## Literals
 A literal is an optional sign, digits with an optional point, and an optional exponent. Case is ignored.
@@ -97,7 +123,7 @@ fn main() {
 }
 ```
 
-The loop prints a column of measurements to two places, the same with unsigned zeros, and in scientific:
+The loop prints a column of measurements to two places, the same with unsigned zeros, and in scientific.
 
 ```text
   2.67    2.67    2.675e0
@@ -113,9 +139,9 @@ The loop prints a column of measurements to two places, the same with unsigned z
 | `:exact` | All of the value's significant digits. |
 | `:shortest` | The digits of `shortest_numeral`: the fewest that read back without a `p` exponent. |
 
-The first two are rounded in the chosen mode, and the format's range doesn't limit the text. A tie to even
-makes the kept digits an even whole number, which in an odd radix needn't end in an even digit.
-`is_inexact` says whether the text's number differs from the value.
+The first two are rounded in the chosen mode, which the other two ignore. The format's range doesn't limit
+the text. A tie to even makes the kept digits an even whole number, which in an odd radix needn't end in an
+even digit. `is_inexact` says whether the text's number differs from the value.
 
 | `Layout` | Writes | 1500 and 0.015, to two digits |
 |-|-|-|
@@ -123,7 +149,7 @@ makes the kept digits an even whole number, which in an odd radix needn't end in
 | `:scientific` | One digit before the point, and always an exponent | `1.5e3`, `1.5e-2` |
 | `:automatic` | Whichever has fewer characters, and plain on a tie | `1500`, `0.015` |
 
-None writes a `p` exponent. An infinity is written as `print` writes it, and is exact.
+No layout writes a `p` exponent. An infinity is written as `print` writes it, and is exact.
 
 A negative value keeps its sign even if every digit is zero, unless you pass `unsigned_zeros: true`. Then
 significant digits or places that are all zero have no minus sign, and nothing else changes. The value is still
@@ -136,13 +162,9 @@ zero always keeps its sign, since it has to read back as the identical value.
 | `:endless_digits` | The exact digits never end, as with a fraction in an odd radix. |
 | `:too_long` | The text would have more than `limit` characters, counting a sign if one is written. |
 
-The limit is what protects your memory, so don't raise it beyond a text that you could hold. A text whose
-count of digits takes it past 2^48 characters is refused under any limit, and one within 100 under that may be.
-Above radix 36, where only the width of its digits takes a text that far, your limit is the only protection.
-
 ## Cost
-About as many digits and bits are used as the answer needs, so a long literal usually costs one pass over
-it, an exponent costs about its logarithm, and a subnormal only costs the bits that it has.
+The package uses about as many digits and bits as the answer needs. So a long literal usually costs one
+pass over it, an exponent costs about its logarithm, and a subnormal only costs the bits that it has.
 These times are from bench/main.stet and test/large.stet, on one server core.
 
 | Job | Time |
@@ -156,11 +178,18 @@ These times are from bench/main.stet and test/large.stet, on one server core.
 | Printing a million digits of 2^(10^15) | 11 s, measured by hand |
 | Reading and printing 300,000 digits at a precision of a million bits | 0.2 to 1 s |
 
-The last three grow with about the 1.6th power of their size.
+The last three grow with about the 1.6th power of their size. The next section has the worst cases.
 
-So does reading a literal whose digits all matter, because they follow a tie or a value of the format. A larger
-radix raises that cost, since a digit costs by its radix's bits even if it's written short, and so does a wider
-range of exponents. These are the worst cases that were found at 53 bits, measured by hand:
+## Input that you don't trust
+The package puts no limit on a literal's length, and none that protects you on a format's precision. If
+strangers choose what you read or print, take these four steps.
+
+**Check their numbers.** `Format.checked` and `Radix.of` return none for numbers that would panic.
+
+**Limit the length of a literal.** At 30,000 characters, each of the worst cases that were found takes under a
+second. A literal is slow if all of its digits matter, because they follow a tie or a value of the format. Its
+cost then grows with about the 1.6th power of its length. A larger radix raises that cost, even if the digits
+are written short, and so does a wider range of exponents. These times were measured by hand, at 53 bits.
 
 | Job | About a million characters | 30,000 characters |
 |-|-|-|
@@ -171,23 +200,22 @@ range of exponents. These are the worst cases that were found at 53 bits, measur
 | Reading the first decimal digits of 2^(10^15), with exponents allowed to 2^50 | 38 s | 0.2 s |
 | The same in radix 35 | 65 s | 0.35 s |
 
-So limit the length of text that you don't trust. At 30,000 characters, each of these takes under a second.
+**Pass `print_as` a lower limit than its default.** A text that's far too long is usually refused at once. But a
+refusal may cost about as much as the longest text that would fit, or as one printing at the value's precision.
+Under the default limit, that took about a second in radix 2^63 - 1, or 19 s with an exponent of 10^15. Whether
+it's given or refused, a request takes at most about twice as long as under a limit that's out of reach.
 
-`print_as` usually refuses a text that's far too long at once, from its count of digits. The count can't tell
-how wide digits are above radix 36, where a shortest text ends, or how many zeros end a whole number. Then
-ever longer samples of the first digits are measured, and if they can't tell either, the text is worked out.
-So a refusal may cost about as much as the longest text that would fit, or as one printing at the value's
-precision. Under the default limit, that took about a second in radix 2^63 - 1, or 19 s with an exponent of
-10^15, so pass a lower limit for requests that you don't trust. Whether it's given or refused, a request takes
-at most about twice as long as it would under a limit that's out of reach.
+The limit also protects your memory, so never raise it beyond a text that you could hold. A text whose count
+of digits takes it past 2^48 characters is refused under any limit, and one within 100 under that may be.
+Above radix 36, where only the width of its digits takes a text that far, your limit is the only protection.
 
-Limit a precision that you don't trust too, since `Format.checked` accepts more bits than memory can hold.
-Every normal value takes all of its precision's bits. That includes 1, and the largest value that an overflow
-toward zero gives. Reading a number that's less than four bits above the range can take as many.
-Even a short text can be slow at a huge precision, whatever the limit is.
+**Limit the precision.** `Format.checked` accepts more bits than memory can hold, and every normal value takes
+all of its precision's bits. That includes 1, and the largest value that an overflow toward zero gives. Reading
+a number that's less than four bits above the range can take as many. Even a short text can be slow at a huge
+precision, whatever the limit is.
 
 ## What's proved, and what's tested
-Proved, for every format, radix, mode and length:
+These rules are proved, for every format, radix, mode and length:
 - `read` accepts every literal above, and refuses any other text. An error's position is within the text
   or at its end. Taking a literal apart always ends, and the parser's own indexes and sums can't panic.
 - `read`, `read_numeral`, `format.round` and `round_to` give what rounding the exact value once gives, with
@@ -222,22 +250,26 @@ only as right as those are. proved.stet has the round trips, shortness and what 
 The proofs are about calls that return. Apart from the parser's own code, it's only tested that a call ends
 and doesn't panic.
 
-Checked on every call: each value that's made fits its format, each numeral's digits fit its radix, and a
-text from `print_as` is within its limit.
+Three rules are checked on every call. Each value that's made fits its format, each numeral's digits fit its
+radix, and a text from `print_as` is within its limit.
 
-Only tested:
-- That the nearest of several shortest literals is printed, and when an exponent is written.
-- That `print_as` gives a text whenever it should. The proofs would let it refuse any valid request as
+These rules are only tested:
+- The nearest of several shortest literals is printed, with an exponent only where "Literals" says.
+- `print_as` gives a text whenever it should. The proofs would let it refuse any valid request as
   `:endless_digits` or `:too_long`. So it's only tested that those refusals are right, in that order and cheap,
   and that the limit doesn't count a sign that's left off.
-- That a lower limit never makes a request much slower, and that a text past 2^48 characters is refused.
-- That a `:significant` text has just that many digits, counting the zeros at its end, and that a `:shortest` text
-  has the fewest.
-- That each layout looks as its table says.
-- Which problem an error names, and exactly where.
-- `from_f64`, `to_f64`, the ready-made formats, showing a `Nat`, and the other costs above.
+- A lower limit never makes a request much slower, and a text past 2^48 characters is refused.
+- A `:significant` text has just that many digits, counting the zeros at its end, and a `:shortest` text has
+  the fewest.
+- Each layout looks as its table says.
+- An error names the right problem, at the right position.
+- `from_f64`, `to_f64` and the ready-made formats are right, and a `Nat` is shown in decimal.
+- The large inputs that test/large.stet times each finish within 20 seconds. The times above are only measured.
 
 The tests also check the proved rules, by other means than the claims. They compare the package with a plain
 model on exact fractions, for all values of tiny formats and for generated formats, radixes and near-ties.
 They compare its syntax with a plain reader of the table above, exponents up to 2^50 with powers that are
 bracketed from both sides, and binary64 with the language's own F64.
+
+To check all of this, run `stet prove --thorough` and then `stet test --thorough --scripts` in this folder.
+The tests are in tests/ and beside their modules, and the scripts that time large inputs are in test/.
