@@ -31,9 +31,9 @@ spec fn Chosen.stands_for(self, sign: Sign, size: Fraction, radix: Int) -> Bool 
     and @is_inexact == (size.compare(@numeral.size()) != 0)
 }
 
-// The value has to be finite, and if all its digits are chosen, they have to end.
+// If all of the value's digits are chosen, they have to end.
 pub inline fn choose(value: Float, choice: DigitChoice, base: Base, rounding: Round) -> Chosen {
-  proved require not choice.has_too_small_count()
+  proved require value.magnitude is :finite(_, _), not choice.has_too_small_count()
 
   :finite(significand, exponent) = value.magnitude else panic("the value is finite")
   match choice {
@@ -52,11 +52,11 @@ fn all_digits(sign: Sign, significand: Nat, exponent: Int, base: Base) -> Chosen
 
   end = places.end_place(significand, exponent, base) else panic("the digits end")
   var chosen = round_to_place(sign, significand, exponent, base, end, :down)
-  while chosen.numeral.digits.size > 1 and chosen.numeral.digits.last() == 0 {
-    proof last_zero_adds_nothing(size, chosen.numeral.digits, base.radix, chosen.numeral.exponent)
-    chosen.drop_zero()
-  }
 
+  // Zero keeps its one digit.
+  kept = (chosen.numeral.digits.find_last_where(digit => digit != 0) else 0) + 1
+  proof end_zeros_add_nothing(size, chosen.numeral.digits, base.radix, end, kept)
+  chosen.keep_digits(kept)
   chosen
 }
 
@@ -90,8 +90,8 @@ fn round_to_count(
 
   // A carry into a new place leaves a zero too many at the end.
   if chosen.numeral.digits.size > count {
-    proof last_zero_adds_nothing(size, digits, radix, place)
-    chosen.drop_zero()
+    proof end_zeros_add_nothing(size, digits, radix, place, count)
+    chosen.keep_digits(count)
   }
 
   prove every rounded: Fraction {
@@ -99,7 +99,7 @@ fn round_to_count(
       rules.rounds_to_digits(size, rounded, radix, count, sign, rounding)
     }
   } by {
-    if digits.size > count { last_zero_adds_nothing(rounded, digits, radix, place) }
+    if digits.size > count { end_zeros_add_nothing(rounded, digits, radix, place, count) }
     place_gives_digits(size, rounded, rules.Multiple { steps, place }, radix, count, sign, rounding)
   }
 
@@ -182,7 +182,9 @@ fn fewest_digits(value: Float, base: Base) -> Chosen {
   Chosen { numeral, is_inexact: back.is_inexact }
 }
 
-fn Chosen.drop_zero(edit self) {
-  _ = @numeral.digits.pop()
-  @numeral.exponent += 1
+// Drops the zeros after the first `count` digits. They go at once, since each change to a numeral's
+// digits may check all of them.
+fn Chosen.keep_digits(edit self, count: Int) {
+  @numeral.exponent += @numeral.digits.size - count
+  @numeral.digits.truncate(count)
 }

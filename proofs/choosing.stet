@@ -49,18 +49,20 @@ proof fn zeros_change_nothing(
   if padded > 0 { float.past_is_between(units, padded - 1, 0, sign, rounding) }
 }
 
-proof fn last_zero_adds_nothing(size: Fraction, digits: [Int], radix: Int, place: Int) {
-  require radix >= 2, are_digits(digits, radix), digits.last() == 0
+proof fn end_zeros_add_nothing(size: Fraction, digits: [Int], radix: Int, place: Int, kept: Int) {
+  require radix >= 2, are_digits(digits, radix), 0 <= kept <= digits.size
+  require every i in kept..digits.size { digits[i] == 0 }
 
-  spec fewer = number_of(digits[..digits.size - 1], radix)
+  spec (fewer, zeros) = (number_of(digits[..kept], radix), digits.size - kept)
 
   claim fewer >= 0
     and number_of(digits, radix) >= 0
-    and size.compare(scaled(fewer, radix, place + 1))
+    and size.compare(scaled(fewer, radix, place + zeros))
       == size.compare(scaled(number_of(digits, radix), radix, place))
 
-  positional.digits_are_bounded(digits[..digits.size - 1], radix)
-  fraction.smaller_unit(size, fewer, radix, place + 1, 1)
+  positional.digits_are_bounded(digits[..kept], radix)
+  writer.zeros_behind(digits[..kept], digits, radix)
+  fraction.smaller_unit(size, fewer, radix, place + zeros, zeros)
 }
 
 // Rounding at the last of `count` digits leaves that many, or else a 1 and that many zeros.
