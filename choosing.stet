@@ -31,9 +31,36 @@ spec fn Chosen.stands_for(self, sign: Sign, size: Fraction, radix: Int) -> Bool 
     and @is_inexact == (size.compare(@numeral.size()) != 0)
 }
 
+// Whether these are the digits that a choice asks of a finite value.
+pub spec fn Chosen.is_choice_for(
+  self,
+  value: Float,
+  choice: DigitChoice,
+  radix: Int,
+  rounding: Round,
+) -> Bool {
+  require radix >= 2
+
+  :finite(significand, exponent) = value.magnitude else return false
+  (size, steps) = (scaled(significand.value(), 2, exponent), number_of(@numeral.digits, radix))
+  @stands_for(value.sign, size, radix) and match choice {
+    :significant(count) => every rounded: Fraction {
+      if rounded.compare(@numeral.size()) == 0 {
+        rules.rounds_to_digits(size, rounded, radix, count, value.sign, rounding)
+      }
+    }
+    :places(count) => @numeral.exponent == -count
+      and rules.rounds_to_place(size, steps, radix, -count, value.sign, rounding)
+    :exact => not @is_inexact
+    :shortest => value.is_nearest_to(@numeral.size())
+  }
+}
+
 // If all of the value's digits are chosen, they have to end.
 pub inline fn choose(value: Float, choice: DigitChoice, base: Base, rounding: Round) -> Chosen {
   proved require value.magnitude is :finite(_, _), not choice.has_too_small_count()
+
+  claim result.is_choice_for(value, choice, base.radix, rounding)
 
   :finite(significand, exponent) = value.magnitude else panic("the value is finite")
   match choice {

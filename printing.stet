@@ -1,9 +1,11 @@
-// The steps that `print_as` takes for a finite value.
+// The steps that `print_as` takes for a finite value. They're inline, as `choosing.choose` is,
+// since calls would be a noticeable part of printing a short text.
 import ./arithmetic/fraction
 import ./arithmetic/positional
 import ./base { Base }
 import ./choice { DigitChoice, Printed, Refusal }
 import ./choosing
+import ./choosing { Chosen }
 import ./float
 import ./float { Float }
 import ./grammar
@@ -15,7 +17,6 @@ import ./writer
 import ./writer { Layout }
 
 // This only refuses a text that's surely over the limit, so the caller still has to measure it.
-// It's inline, as `choose` is, since a call is a noticeable part of printing a short text.
 pub inline fn finite(
   value: Float,
   choice: DigitChoice,
@@ -28,10 +29,7 @@ pub inline fn finite(
   proved require value.magnitude is :finite(_, _), not choice.has_too_small_count()
 
   layout = choice.layout_for(asked_layout)
-  refuse_early(value, choice, base, layout, limit)
-
-  var chosen = choosing.choose(value, choice, base, rounding)
-  if length.is_over_with_zeros(chosen.numeral, base, layout, limit) { fail :too_long }
+  var chosen = choose_or_refuse(value, choice, base, rounding, layout, limit)
   if unsigned_zeros and choice.may_drop_sign(chosen.numeral.digits) { chosen.numeral.sign = :plus }
 
   text = writer.finite(chosen.numeral, layout)
@@ -42,15 +40,31 @@ pub inline fn finite(
   Printed { text, is_inexact: chosen.is_inexact }
 }
 
-// Refuses what can be refused before the digits are worked out.
-fn refuse_early(value: Float, choice: DigitChoice, base: Base, layout: Layout, limit: Int)
-    fails Refusal {
+// Works out the digits, unless they never end or are surely too many. This doesn't know about
+// unsigned zeros, which keeps it out of the proof that they change only the sign.
+inline fn choose_or_refuse(
+  value: Float,
+  choice: DigitChoice,
+  base: Base,
+  rounding: Round,
+  layout: Layout,
+  limit: Int,
+) -> Chosen fails Refusal {
+  proved require value.magnitude is :finite(_, _), not choice.has_too_small_count()
+
+  claim never fails :count_too_small
+  claim if succeeds { result.is_choice_for(value, choice, base.radix, rounding) }
+
   :finite(significand, exponent) = value.magnitude else panic("the value is finite")
   if choice is :exact and places.end_place(significand, exponent, base) is none {
     fail :endless_digits
   }
 
   if length.is_surely_over(significand, exponent, base, choice, layout, limit) { fail :too_long }
+
+  chosen = choosing.choose(value, choice, base, rounding)
+  if length.is_over_with_zeros(chosen.numeral, base, layout, limit) { fail :too_long }
+  chosen
 }
 
 // A literal of the same size as a numeral is zero, exact or nearest just when the numeral is.

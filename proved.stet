@@ -144,8 +144,6 @@ pub fn unsigned_zeros_change_only_the_sign(
   signed = print_as(value, choice, radix, rounding, layout, limit) catch _ { return true }
   unsigned = print_as(value, choice, radix, rounding, layout, limit, true) catch _ { return false }
   proof writer.sign_is_only_a_prefix()
-
-  // Without this step, the claim is only found by a much longer search.
   prove signed.is_inexact == unsigned.is_inexact
   prove signed.text == unsigned.text or signed.text.bytes == ['-'] + unsigned.text.bytes
   signed.is_inexact == unsigned.is_inexact
