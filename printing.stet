@@ -86,7 +86,4 @@ proof fn literal_stands_for_numeral(written: Written, numeral: Numeral, value: F
     numeral.radix,
   )
   float.equals_have_same_nearest(value, size, numeral.size())
-  if value.magnitude is :finite(significand, exponent) {
-    fraction.compare_chains(size, numeral.size(), fraction.scaled(significand.value(), 2, exponent))
-  }
 }

@@ -60,7 +60,6 @@ proof fn end_zeros_add_nothing(size: Fraction, digits: [Int], radix: Int, place:
     and size.compare(scaled(fewer, radix, place + zeros))
       == size.compare(scaled(number_of(digits, radix), radix, place))
 
-  positional.digits_are_bounded(digits[..kept], radix)
   writer.zeros_behind(digits[..kept], digits, radix)
   fraction.smaller_unit(size, fewer, radix, place + zeros, zeros)
 }
