@@ -5,8 +5,11 @@ exporter can use it to write measurements compactly without loss.
 
 Reading is correctly rounded in seven modes, however long the string is, and says whether the result
 overflowed or was inexact. Printing uses the fewest digits that read back as the same value, or else the
-digits, places and layout that you choose. That those answers are right is proved. How long they take, and
-when a text is refused for its length, is only tested. [The full list](#whats-proved-and-whats-tested) is below.
+digits, places and layout that you choose.
+
+It's proved that reading and printing round correctly, that their flags are right, and that `print` gives a
+shortest text that reads back. How a text is laid out, when it's refused for its length and how long a call
+takes are only tested. [The full list](#whats-proved-and-whats-tested) is at the end.
 
 ## Reading a literal and printing it back
 Add the package to your project with `stet add PATH/TO/THIS/FOLDER local/radix_float`. Put this in
