@@ -85,7 +85,7 @@ pub fn first_place(significand: Nat, exponent: Int, base: Base) -> Int {
 }
 
 // Returns the whole number that the digits make, down to `place`.
-pub fn cut(significand: Nat, exponent: Int, base: Base, place: Int) -> Floor {
+pub inline fn cut(significand: Nat, exponent: Int, base: Base, place: Int) -> Floor {
   claim result.is_of(scaled(significand.value(), base.radix, -place), exponent)
   claim if significand.value() == 0 { result.whole.value() == 0 and result.is_exact }
 

@@ -164,7 +164,12 @@ pub fn find_with_twos(significand: Nat, exponent: Int, base: Base) -> WithTwos {
   WithTwos { digits, twos: exponent + zeros }
 }
 
-fn Candidates.new(format: Format, significand: Nat, exponent: Int, base: Base) -> Candidates {
+inline fn Candidates.new(
+  format: Format,
+  significand: Nat,
+  exponent: Int,
+  base: Base,
+) -> Candidates {
   proved require significand.value() > 0, format.has_value(significand.value(), exponent)
 
   spec interval = Interval { format, significand: significand.value(), exponent, radix: base.radix }
