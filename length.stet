@@ -3,7 +3,8 @@
 // language's own limit, where a text can't be written, its count of digits has to be nearly exact.
 //
 // Each `is_over_…` function is one bound, and its comment says why no text is shorter than that.
-// The rest only decides which bounds are worth their cost, so it can't refuse a text that fits.
+// `could_be_shown_over`, `longest_sample` and `most_halvings` only decide which bounds are worth
+// their cost, so a slip in those can't refuse a text that fits.
 import ./arithmetic/nat { Nat }
 import ./base { Base }
 import ./choice { DigitChoice }
